@@ -83,6 +83,16 @@ pub fn Stroke.scaled(self, factor: F64) -> Stroke { @stretched(factor, factor) }
 pub fn Stroke.mirrored(self) -> Stroke { @stretched(-1.0, 1.0) }
 pub fn Stroke.upended(self) -> Stroke { @stretched(1.0, -1.0) }
 
+// Scales the stroke so that it takes this many pixels of glass.
+pub fn Stroke.with_length(self, wanted: F64) -> Stroke {
+  var length = 0.0
+  for i in 1..@spots.size {
+    length += (@spots[i].x - @spots[i - 1].x).hypot(@spots[i].y - @spots[i - 1].y)
+  }
+
+  @scaled(wanted / length)
+}
+
 pub fn Stroke.turned(self, degrees: F64) -> Stroke {
   turn = polar(1.0, degrees)
   spots = @spots.map(spot => {

@@ -21,3 +21,7 @@ test "an arc runs clockwise from three o'clock" {
   quarter = points_of(arc(10.0, 0.0, 90.0))
   expect (quarter[0], quarter[32]) == ((100, 0), (0, 100))
 }
+
+test "a stroke can be scaled to a length" {
+  expect points_of(path("M0 0 L3 4 L3 9").with_length(20)) == [(0, 0), (60, 80), (60, 180)]
+}
