@@ -1,0 +1,38 @@
+// Puts the picture together for any instant of a round.
+import browser
+import ../rules/puddle { Puddle, pool_height, pool_width }
+import ../rules/sign { Sign }
+import ../water/mirror { Mirror }
+import ../water/ripples { Water }
+import ./frame { Pen, frame_height, frame_width, new_layer, pool_left, pool_top }
+import ./street { draw_spill, draw_street }
+
+pub data Scene { sign: Sign, puddle: Puddle, water: Water }
+
+pub type Painter { water: Water, mirror: Mirror, pool: Pen, dark_street: Pen, lit_street: Pen }
+
+pub fn Painter.new(scene: Scene) -> Painter {
+  dark_street = new_layer(frame_width, frame_height)
+  draw_street(dark_street, scene.puddle)
+  lit_street = new_layer(frame_width, frame_height)
+  lit_street.draw_image(dark_street.canvas, 0, 0)
+
+  // The first tube belongs to the lettering, which every choice shares, so the spill tells nothing.
+  draw_spill(lit_street, scene.sign.tubes[0].color)
+  Painter {
+    water: scene.water,
+    mirror: mirror.prepare(scene.sign, scene.puddle, scene.water),
+    pool: new_layer(F64(pool_width), F64(pool_height)),
+    dark_street,
+    lit_street,
+  }
+}
+
+// The first taxi hits at 0 seconds, and the sign is dark until then.
+pub fn Painter.draw(self, pen: Pen, seconds: F64) {
+  is_lit = seconds >= 0.0
+  pen.draw_image(if is_lit { @lit_street.canvas } else { @dark_street.canvas }, 0, 0)
+  pixels = Uint8ClampedArray(mirror.paint(@mirror, seconds, is_lit))
+  @pool.put_image_data(ImageData(pixels, pool_width, pool_height), 0, 0)
+  pen.draw_image(@pool.canvas, pool_left, pool_top)
+}
