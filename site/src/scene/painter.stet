@@ -5,11 +5,24 @@ import ../rules/sign { Sign }
 import ../water/mirror { Mirror }
 import ../water/ripples { Water }
 import ./frame { Pen, frame_height, frame_width, new_layer, pool_left, pool_top }
+import ./rain { draw_rain }
+import ./taxi { draw_taxi }
 import ./street { draw_spill, draw_street }
 
 pub data Scene { sign: Sign, puddle: Puddle, water: Water }
 
-pub type Painter { water: Water, mirror: Mirror, pool: Pen, dark_street: Pen, lit_street: Pen }
+pub type Painter {
+  water: Water,
+  mirror: Mirror,
+  pool: Pen,
+  bloom: Pen,
+  dark_street: Pen,
+  lit_street: Pen,
+}
+
+// A tiny copy of the pool, which is stretched back over it as a cheap blur.
+const bloom_width = 96.0
+const bloom_height = 40.0
 
 pub fn Painter.new(scene: Scene) -> Painter {
   dark_street = new_layer(frame_width, frame_height)
@@ -23,6 +36,7 @@ pub fn Painter.new(scene: Scene) -> Painter {
     water: scene.water,
     mirror: mirror.prepare(scene.sign, scene.puddle, scene.water),
     pool: new_layer(F64(pool_width), F64(pool_height)),
+    bloom: new_layer(bloom_width, bloom_height),
     dark_street,
     lit_street,
   }
@@ -32,7 +46,22 @@ pub fn Painter.new(scene: Scene) -> Painter {
 pub fn Painter.draw(self, pen: Pen, seconds: F64) {
   is_lit = seconds >= 0.0
   pen.draw_image(if is_lit { @lit_street.canvas } else { @dark_street.canvas }, 0, 0)
+  @draw_pool(pen, seconds, is_lit)
+  for taxi in @water.taxis { draw_taxi(pen, taxi, seconds) }
+  draw_rain(pen, seconds)
+}
+
+fn Painter.draw_pool(self, pen: Pen, seconds: F64, is_lit: Bool) {
   pixels = Uint8ClampedArray(mirror.paint(@mirror, seconds, is_lit))
   @pool.put_image_data(ImageData(pixels, pool_width, pool_height), 0, 0)
   pen.draw_image(@pool.canvas, pool_left, pool_top)
+
+  @bloom.clear_rect(0, 0, bloom_width, bloom_height)
+  @bloom.image_smoothing_quality = :medium
+  @bloom.draw_image(@pool.canvas, 0, 0, bloom_width, bloom_height)
+  pen.save()
+  pen.global_composite_operation = :lighter
+  pen.global_alpha = 0.45
+  pen.draw_image(@bloom.canvas, pool_left, pool_top, pool_width, pool_height)
+  pen.restore()
 }

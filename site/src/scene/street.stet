@@ -12,8 +12,8 @@ const curb_foot = 140.0
 
 pub fn draw_street(pen: Pen, puddle: Puddle) {
   draw_wall(pen)
-  draw_shopfront(pen)
   draw_sidewalk(pen)
+  draw_shopfront(pen)
   draw_road(pen)
   draw_damp(pen, puddle)
   draw_hydrant(pen, 1075)
@@ -57,9 +57,7 @@ fn draw_shopfront(pen: Pen) {
 }
 
 fn draw_sidewalk(pen: Pen) {
-  pen.global_composite_operation = :destination_over
   fill_box(pen, 0, wall_foot, frame_width, curb_top - wall_foot, "#171826")
-  pen.global_composite_operation = :source_over
   fill_box(pen, 0, curb_top, frame_width, curb_foot - curb_top, "#101019")
   fill_box(pen, 0, curb_top - 2.0, frame_width, 3, "#33354a")
   pen.stroke_style = "#090911"
@@ -83,22 +81,8 @@ fn draw_road(pen: Pen) {
   for stone in 0..9000 {
     nearness = scatter(stone, 2)
     size = 1.0 + 2.6 * nearness * scatter(stone, 3)
-    style = if stone % 2 == 0 {
-      "rgb(0 0 6 / 0.5)"
-    } else if stone % 31 == 0 {
-      "rgb(190 200 255 / 0.3)"
-    } else {
-      "rgb(150 160 210 / 0.1)"
-    }
-
-    fill_box(
-      pen,
-      scatter(stone, 4) * frame_width,
-      curb_foot + nearness * depth,
-      size * 1.7,
-      size,
-      style,
-    )
+    (x, y) = (scatter(stone, 4) * frame_width, curb_foot + nearness * depth)
+    fill_box(pen, x, y, size * 1.7, size, stone_color(stone))
   }
 
   fill_box(pen, 0, curb_foot, frame_width, 5, "rgb(0 0 0 / 0.55)")
@@ -107,6 +91,12 @@ fn draw_road(pen: Pen) {
   for slot in 0..9 {
     fill_box(pen, 256.0 + F64(slot) * 10.6, curb_foot + 5.0, 6, 18, "#030307")
   }
+}
+
+// Half of the stones are dark, and a few glint.
+fn stone_color(stone: Int) -> Str {
+  if stone % 2 == 0 { return "rgb(0 0 6 / 0.5)" }
+  if stone % 31 == 0 { "rgb(190 200 255 / 0.3)" } else { "rgb(150 160 210 / 0.1)" }
 }
 
 // The road darkens toward the shore.

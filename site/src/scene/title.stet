@@ -10,5 +10,5 @@ pub fn title_scene() -> Scene {
   var rng = random.new(7)
   puddle = pour(edit rng)
   tubes = word("PUDDLE", 0, 50, 112, :pink) + word("READ THE", 0, -72, 68, :cyan)
-  Scene { sign: Sign { tubes }, puddle, water: stir(puddle, 20, edit rng) }
+  Scene { sign: Sign { tubes }, puddle, water: stir(puddle, 26, edit rng) }
 }

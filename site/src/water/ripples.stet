@@ -24,7 +24,7 @@ pub fn stir(puddle: Puddle, strength: F64, edit rng: Rng) -> Water {
   var taxis = List<Taxi>(), chop = List<Wave>(), swells = List<Wave>()
   var side = if rng.chance(0.5) { 1 } else { -1 }
   for splash in splashes[..] + [last_splash] {
-    x = pool_width / 2 + side * rng.between(70, 250)
+    x = pool_width / 2 + side * rng.between(50, 180)
     y = puddle.columns[x].top
     taxis.push(Taxi { hits_at: seconds_of(splash), x: F64(x), y: F64(y), heading: F64(-side) })
     side = -side
@@ -113,7 +113,7 @@ pub fn Surface.shift(self, x: F64, y: F64) -> Shift {
 
     // The rings are tallest just behind the front, where they run through the lulls too.
     surge = reached * ease(1.0 - behind_front / 520.0)
-    ring = reached * (1.1 + surge) * sine((distance - age * 150.0) / 74.0) / distance
+    ring = reached * (1.1 + 1.6 * surge) * sine((distance - age * 150.0) / 74.0) / distance
     slope = Shift { x: slope.x + ring * across, y: slope.y + ring * down }
   }
 
