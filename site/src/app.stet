@@ -1,29 +1,63 @@
-import browser
 import site
-import ./scene/frame { pen_of }
-import ./scene/painter { Painter }
-import ./scene/title { title_scene }
+import widgets/shortcuts
+import ./game
+import ./rules/night { rounds_in_a_night }
+import ./views/choices { Choices }
+import ./views/meter { Meter }
+import ./views/stage { Street }
+import ./views/welcome { Welcome }
 
 const config = site.Config { base: "./", wasm: ["site/src/water/mirror"] }
 
-fn animate(canvas: HTMLCanvasElement) {
-  pen = pen_of(canvas)
-  painter = Painter(title_scene())
-  start = await Window.next_frame()
-  loop {
-    now = await Window.next_frame()
-    painter.draw(pen, (now - start) / 1000.0)
-  }
-}
+live number_keys = List.filled_by(game.night.round.puzzle.lineup.choices.size, i => {
+  shortcuts.Command { id: Int(i), label: "Choose sign {i + 1}", keys: "{i + 1}" }
+})
 
 view Page() {
-  <main>
-    <canvas
-      width="1440"
-      height="560"
-      role="img"
-      aria-label="A puddle"
-      on.mount={await animate(element)}
-    ></canvas>
+  var listener = shortcuts.Listener()
+
+  <main
+    class="game dark is-{game.phase.name}"
+    on.keydown={if @listener.press(event, @number_keys) is some(choice) { game.choose(choice) }}
+  >
+    <Header/>
+    <div class="stage">
+      <Street/>
+      if game.phase == :studying { <Briefing/> }
+    </div>
+    if game.phase == :title {
+      <Welcome/>
+    } else {
+      if game.phase == :reviewing {
+        <div class="dashboard">
+          <button class="primary" autofocus on.click={game.move_on()}>"Next sign"</button>
+        </div>
+      } else {
+        <Meter/>
+      }
+      <Choices/>
+    }
   </main>
+}
+
+view Header() {
+  <header>
+    <h1><span>"Read the"</span>" Puddle"</h1>
+    if game.phase != :title {
+      <p class="figure progress">
+        <small>"Sign"</small><b>"{game.night.index + 1} of {rounds_in_a_night}"</b>
+      </p>
+      <p class="figure score"><small>"Score"</small><b>{game.night.score().with_commas()}</b></p>
+    }
+  </header>
+}
+
+view Briefing() {
+  <section class="briefing">
+    <h2>{game.night.round.design.name}</h2>
+    <p>
+      "Find what differs among the signs below. The real one lights up when the taxi hits the water."
+    </p>
+    <button class="primary" autofocus on.click={game.hail_taxi()}>"Hail a taxi"</button>
+  </section>
 }

@@ -1,27 +1,123 @@
-import test_tabs { BrowserTab, css, open_tab, wait }
-
-test "the puddle reflects the title upside down" with test_tabs {
-  tab = open_tab("/")
-  tab.set_frame_rate(2)
-  wait(18s)
-
-  // The foot of the L is at the top of its reflection.
-  expect tab.color_at(css("canvas"), 870, 254).r > 200
-  expect tab.color_at(css("canvas"), 870, 366).r < 100
+import test_tabs { BrowserTab, css, wait }
+import ./player {
+  figure, open_game, peak, right_sign, start_night, street_color, watch_until, wrong_sign,
 }
 
-test "a yellow taxi crosses as the water is hit, and is gone soon after" with test_tabs {
-  tab = open_tab("/")
-  tab.set_frame_rate(4)
-  wait(3200ms)
-  expect is_taxi_in_sight(tab)
-  wait(1500ms)
-  expect not is_taxi_in_sight(tab)
+with test_tabs
+
+test "the puddle reflects the title upside down" {
+  tab = open_game()
+  wait(5500ms)
+
+  // The foot of the L is at the top of its reflection.
+  expect any y in 244..264 { street_color(tab, 870, F64(y)).r > 200 }
+  expect every y in 356..376 { street_color(tab, 870, F64(y)).r < 120 }
 }
 
 fn is_taxi_in_sight(tab: BrowserTab) -> Bool {
   any x in 1..14 {
-    color = tab.color_at(css("canvas"), F64(x * 100), 130)
+    color = street_color(tab, F64(x * 100), 135)
     color.r > 140 and color.g > 90 and color.b < 60
   }
+}
+
+test "a yellow taxi crosses as the countdown ends, and is gone soon after" {
+  tab = start_night()
+  watch_until(tab, 2950ms)
+  expect is_taxi_in_sight(tab) and figure(tab, "countdown") == "0.1 s"
+  wait(1500ms)
+  expect not is_taxi_in_sight(tab)
+}
+
+test "the meter shows the prize and the next taxi" {
+  tab = start_night()
+  expect (figure(tab, "prize"), figure(tab, "countdown")) == ("1,000", "waiting")
+  watch_until(tab, 1200ms)
+  expect (figure(tab, "prize"), figure(tab, "countdown")) == ("856", "1.8 s")
+  wait(3s)
+  expect (figure(tab, "prize"), figure(tab, "countdown")) == ("641", "2.8 s")
+  expect tab.attribute(css(".so-far"), "points") == "0,1000 0,0 299,448 300,0 420,180 420,1000"
+  expect tab.count(css(".splash.past")) == 2 and tab.is_visible("Next taxi in")
+  wait(8s)
+  expect tab.is_visible("Last taxi in") and figure(tab, "countdown") == "5.8 s"
+}
+
+test "a right answer scores what the meter showed, and only once" {
+  tab = start_night()
+  watch_until(tab, 1200ms)
+  tab.click("Sign {right_sign(0)}")
+  expect figure(tab, "score") == "856"
+  tab.press("{right_sign(0)}")
+  tab.press("{wrong_sign(0)}")
+  expect figure(tab, "score") == "856" and tab.texts(css(".tag")) == ["The sign"]
+  tab.click("Next sign")
+  expect figure(tab, "progress") == "2 of 6" and tab.count(css(".tag")) == 0
+}
+
+test "a wrong answer scores nothing, and the real sign is pointed out" {
+  tab = start_night()
+  watch_until(tab, 200ms)
+  tab.press("{wrong_sign(0)}")
+  expect figure(tab, "score") == "0"
+  expect tab.texts(css(".choice:nth-child({wrong_sign(0)}) .tag")) == ["Your pick"]
+  expect tab.texts(css(".choice:nth-child({right_sign(0)}) .tag")) == ["The sign"]
+}
+
+test "no answer is taken before the sign lights up, or for a sign that isn't there" {
+  tab = open_game()
+  tab.press("1")
+  tab.click("Start the night")
+  tab.press("1")
+  tab.click("Hail a taxi")
+  wait(1s)
+  tab.press("1")
+  expect tab.is_disabled("Sign 1")
+  wait(500ms)
+  tab.press("5")
+  expect tab.is_enabled("Sign 1") and tab.count(css(".tag")) == 0
+}
+
+test "the last taxi ends the round" {
+  tab = start_night()
+  watch_until(tab, 17950ms)
+  expect tab.is_enabled("Sign 1")
+  wait(250ms)
+  expect tab.is_disabled("Sign 1") and tab.texts(css(".tag")) == ["The sign"]
+  expect figure(tab, "score") == "0"
+}
+
+test "the round waits while its tab is hidden" {
+  tab = start_night()
+  watch_until(tab, 1200ms)
+  tab.hide()
+  wait(1m)
+  tab.show()
+  wait(250ms)
+  expect figure(tab, "prize") == "826"
+}
+
+// How brightly the puddle shines where a choice's last five tubes, its details, would be reflected.
+fn likeness(tab: BrowserTab, sign: Int) -> Int {
+  var total = 0
+  for tube in 1..=5 {
+    line = css(".choice:nth-child({sign}) .tube:nth-last-child({tube}) .glass")
+    points = (tab.attribute(line, "points") else "").words().list()
+    for step in 0..8 {
+      (x, some(y)) = points[step * points.size / 8].cut(',') else panic("a point is a pair")
+      across = (x.to_float() else panic("x is a number")) / 10.0
+      down = (y.to_float() else panic("y is a number")) / 10.0
+      total += peak(street_color(tab, 720.0 + across, 360.0 - down))
+    }
+  }
+
+  total
+}
+
+test "someone who goes only by what's drawn can pick the right sign once the water is calm" {
+  set_time_limit(120s)
+  tab = start_night()
+  watch_until(tab, 16700ms)
+  best = [1, 2, 3, 4].max_by(sign => likeness(tab, sign)) else panic("there are four")
+  tab.click("Sign {best}")
+  expect figure(tab, "score") == "401"
 }

@@ -12,12 +12,12 @@ pub type NightNumber = Int where 1 <= it <= 999_999
 data Level { choices: Int, varied: Int, strength: F64 } where choices >= 4
 
 const levels = [
-  Level { choices: 4, varied: 2, strength: 20 },
-  Level { choices: 4, varied: 3, strength: 24 },
-  Level { choices: 5, varied: 3, strength: 27 },
-  Level { choices: 5, varied: 4, strength: 30 },
-  Level { choices: 6, varied: 3, strength: 33 },
-  Level { choices: 6, varied: 4, strength: 36 },
+  Level { choices: 4, varied: 2, strength: 23 },
+  Level { choices: 4, varied: 3, strength: 28 },
+  Level { choices: 5, varied: 3, strength: 32 },
+  Level { choices: 5, varied: 4, strength: 36 },
+  Level { choices: 6, varied: 3, strength: 40 },
+  Level { choices: 6, varied: 4, strength: 44 },
 ]
 
 pub const rounds_in_a_night = 6

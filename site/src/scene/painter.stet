@@ -1,5 +1,6 @@
 // Puts the picture together for any instant of a round.
 import browser
+import ../rules/night { Round }
 import ../rules/puddle { Puddle, pool_height, pool_width }
 import ../rules/sign { Sign }
 import ../water/mirror { Mirror }
@@ -10,6 +11,10 @@ import ./taxi { draw_taxi }
 import ./street { draw_spill, draw_street }
 
 pub data Scene { sign: Sign, puddle: Puddle, water: Water }
+
+pub fn Scene.of(round: Round) -> Scene {
+  Scene { sign: round.puzzle.hanging(), puddle: round.puzzle.lineup.puddle, water: round.water }
+}
 
 pub type Painter {
   water: Water,

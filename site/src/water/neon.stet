@@ -55,9 +55,9 @@ fn backdrop() -> List<Shade> {
     is_mortar = y % 22 < 2 or (x + y / 22 * 32) % 64 < 2
     brick = (1.0 - sky) * if is_mortar { 0.0 } else { 8.0 }
     Shade {
-      r: 8.0 + 14.0 * sky + brick,
-      g: 9.0 + 16.0 * sky + 0.6 * brick,
-      b: 22.0 + 34.0 * sky + brick,
+      r: 8.0 + 9.0 * sky + brick,
+      g: 9.0 + 11.0 * sky + 0.6 * brick,
+      b: 20.0 + 22.0 * sky + brick,
     }
   })
 }

@@ -1,0 +1,85 @@
+// What's happening on the page, and the clock that drives it.
+import router
+import ./rules/night { Answer, Night, NightNumber }
+import ./rules/traffic { Tick, last_splash, seconds_of, ticks_per_second }
+import ./scene/taxi { approach_seconds }
+
+pub type Phase = title | studying | watching | reviewing
+
+pub var night = Night(linked_night() else any_night())
+pub var phase = Phase.title
+
+// The instant that's on the canvas, in seconds from the first taxi's splash.
+pub var clock = title_opening
+
+// Answers are taken from the first splash until the last.
+pub live now: Tick? = if @phase == :watching { tick_at(@clock) } else { none }
+
+// The title opens where its reflection can almost be read.
+const title_opening = 10.4
+
+// While the player studies the choices, the clock goes round and round long before any taxi.
+const long_before = -60.0
+
+fn tick_at(seconds: F64) -> Tick? {
+  Tick.of((seconds * F64(ticks_per_second)).round().to_int_clamped())
+}
+
+fn linked_night() -> NightNumber? { NightNumber.of(try (try router.query("night")).to_int()) }
+
+fn any_night() -> NightNumber { 1 + Random.below(999_999) }
+
+pub fn study() {
+  @phase = :studying
+  @clock = long_before
+}
+
+pub fn hail_taxi() {
+  if @phase != :studying { return }
+  @phase = :watching
+  @clock = -approach_seconds
+}
+
+pub fn choose(choice: Int) {
+  at = @now else return
+  settle(Answer { choice, at })
+}
+
+fn settle(answer: Answer?) {
+  if @night.settle(answer) { @phase = :reviewing }
+}
+
+pub fn move_on() {
+  if @phase != :reviewing or @night.is_over() { return }
+  @night.move_on()
+  study()
+}
+
+// A hidden tab gets no frames, so a longer gap than this counts as a pause.
+const longest_frame_ms = 600.0
+
+task keep_time {
+  var last_frame = await Window.next_frame()
+  loop {
+    frame = await Window.next_frame()
+    if frame - last_frame <= longest_frame_ms { advance((frame - last_frame) / 1000.0) }
+    last_frame = frame
+  }
+}
+
+fn advance(seconds: F64) {
+  later = @clock + seconds
+  match @phase {
+    :title => @clock = if later < seconds_of(last_splash) - approach_seconds {
+      later
+    } else {
+      -approach_seconds
+    }
+    :studying => @clock = if later < -approach_seconds { later } else { long_before }
+    :watching => {
+      @clock = later
+      if later >= seconds_of(last_splash) { settle(none) }
+    }
+    :reviewing => {}
+  }
+}

@@ -1,0 +1,40 @@
+// The steps of playing, for the page's tests. They play night 1, at four frames a second.
+import test_tabs { BrowserTab, TestColor, css, open_blank_tab, wait }
+import ./rules/night { RoundIndex, deal_round }
+
+pub fn open_game(address: Str = "/?night=1") -> BrowserTab {
+  tab = open_blank_tab()
+
+  // In a window as wide as this, none of the canvas is cropped.
+  tab.resize(1600, 800)
+  tab.set_frame_rate(4)
+  tab.visit(address)
+  wait(500ms)
+  tab
+}
+
+pub fn start_night() -> BrowserTab {
+  tab = open_game()
+  tab.click("Start the night")
+  tab
+}
+
+// The taxi takes 1.3 seconds to come, so the clock stops at 0.2, 0.45, 0.7 seconds and so on.
+pub fn watch_until(tab: BrowserTab, time: Duration) {
+  tab.click("Hail a taxi")
+  wait(1300ms + time)
+}
+
+// These two give a sign's number, as the page shows it.
+pub fn right_sign(index: RoundIndex) -> Int { deal_round(1, index).puzzle.answer + 1 }
+pub fn wrong_sign(index: RoundIndex) -> Int { right_sign(index) % 4 + 1 }
+
+pub fn figure(tab: BrowserTab, name: Str) -> Text { tab.texts(css(".{name} b")).join("|") }
+
+// The color at a place in the picture, which is 1440 by 560.
+pub fn street_color(tab: BrowserTab, x: F64, y: F64) -> TestColor {
+  scale = tab.bounding_box(css(".street")).width / 1440.0
+  tab.color_at(css(".street"), x * scale, y * scale)
+}
+
+pub fn peak(color: TestColor) -> Int { max(color.r, max(color.g, color.b)) }

@@ -1,0 +1,33 @@
+// The row of signs to choose from.
+import ../game
+import ./sign_picture { SignPicture }
+
+pub view Choices() {
+  live puzzle = game.night.round.puzzle
+  live is_revealed = game.phase == :reviewing
+  live picked = if @is_revealed { game.night.outcomes.last()?.answer?.choice } else { none }
+
+  <div class="choices" role="group" aria-label="Signs">
+    for i, sign in @puzzle.lineup.choices key i {
+      is_hanging = @is_revealed and i == @puzzle.answer
+      is_picked = @picked == i
+      <button
+        class="choice plain"
+        class.hanging={is_hanging}
+        class.mistaken={is_picked and not is_hanging}
+        class.passed-over={@is_revealed and not is_picked and not is_hanging}
+        disabled={game.now is none}
+        aria-label="Sign {i + 1}"
+        on.click={game.choose(i)}
+      >
+        <SignPicture sign={sign}/>
+        <kbd>"{i + 1}"</kbd>
+        if is_hanging {
+          <span class="tag">"The sign"</span>
+        } else if is_picked {
+          <span class="tag">"Your pick"</span>
+        }
+      </button>
+    }
+  </div>
+}

@@ -1,0 +1,34 @@
+// The canvas, which shows the street at the game's clock.
+import browser
+import ../game
+import ../scene/frame { frame_height, frame_width, pen_of }
+import ../scene/painter { Painter, Scene }
+import ../scene/title { title_scene }
+
+pub view Street() {
+  live is_title = game.phase == :title
+
+  <canvas
+    class="street"
+    key={if @is_title { "title" } else { "{game.night.number}/{game.night.index}" }}
+    role="img"
+    aria-label="A neon sign's upside-down reflection in a puddle"
+    on.mount={
+      await animate(element, if @is_title { title_scene() } else { Scene.of(game.night.round) })
+    }
+  ></canvas>
+}
+
+fn animate(canvas: HTMLCanvasElement, scene: Scene) {
+  sharpness = window.device_pixel_ratio.clamp(1.0, 1.5)
+  canvas.width = frame_width * sharpness
+  canvas.height = frame_height * sharpness
+  pen = pen_of(canvas)
+  pen.scale(sharpness, sharpness)
+  painter = Painter(scene)
+  loop {
+    shown = game.clock
+    painter.draw(pen, shown)
+    await until game.clock != shown
+  }
+}

@@ -1,0 +1,20 @@
+// The first screen, which says how to play.
+import ../game
+
+pub view Welcome() {
+  <section class="welcome">
+    <ol>
+      <li>
+        <b>"Study the signs"</b>"They're nearly the same. One of them hangs just above the picture."
+      </li>
+      <li>
+        <b>"Read the puddle"</b>
+        "It's upside down, and each taxi shatters it again. Watch for the lulls."
+      </li>
+      <li>
+        <b>"Answer early"</b>"The calmer you let the water get, the less a right answer is worth."
+      </li>
+    </ol>
+    <button class="primary" autofocus on.click={game.study()}>"Start the night"</button>
+  </section>
+}
