@@ -1,0 +1,118 @@
+// Looks back over a round, to find when its deciding detail was clearest.
+import ../water/ripples { Surface, Water }
+import ./lineup { Puzzle }
+import ./night { Outcome }
+import ./puddle { column_of, row_of }
+import ./sign { Point, Tube }
+import ./traffic { Tick, last_splash, next_splash, seconds_of }
+
+pub type Replay {
+  pub readonly outcome: Outcome,
+  // The deciding detail is the tube that tells the hanging sign from this wrong choice.
+  pub readonly rival: Int,
+  pub readonly detail: Tube,
+  // The detail's clarity at each tick, until the first taxi after the round ended.
+  pub readonly clarities: List<Int>,
+  pub readonly clearest: Tick,
+}
+  claim @clearest < @clarities.size and ended_at(@outcome) < @clarities.size <= last_splash
+  claim every clarity in @clarities { clarity <= @clarities[@clearest] }
+
+pub fn Replay.new(outcome: Outcome) -> Replay {
+  spec puzzle = outcome.round.puzzle
+  claim 0 <= result.rival < puzzle.lineup.choices.size
+  claim puzzle.hanging().tubes.has(result.detail) and puzzle.lineup.puddle.reflects(result.detail)
+  claim not puzzle.lineup.choices[result.rival].tubes.has(result.detail)
+
+  // A player who was wrong is shown a tube that would have put them right.
+  claim if outcome.answer is some(given) and given.choice != puzzle.answer {
+    result.rival == given.choice
+  }
+
+  claim result.clarities.size == next_splash(ended_at(outcome))
+
+  rival = rival_in(outcome)
+  detail = outcome.round.puzzle.tube_against(rival)
+  clarities = clarities_of(detail, outcome.round.water, next_splash(ended_at(outcome)))
+  Replay { outcome, rival, detail, clarities, clearest: position_of_peak(clarities) }
+}
+
+// When the player answered, or the last tick if they never did.
+pub fn ended_at(outcome: Outcome) -> Tick { outcome.answer?.at else (last_splash - 1) }
+
+// The wrong sign that was picked, or else the one that was most like the hanging sign.
+fn rival_in(outcome: Outcome) -> Int {
+  puzzle = outcome.round.puzzle
+  if outcome.answer is some(given) and given.choice != puzzle.answer { return given.choice }
+
+  var nearest = if puzzle.answer == 0 { 1 } else { 0 }
+  for choice in 0..puzzle.lineup.choices.size {
+    if choice != puzzle.answer and differences(puzzle, choice) < differences(puzzle, nearest) {
+      nearest = choice
+    }
+  }
+
+  nearest
+}
+
+fn differences(puzzle: Puzzle, choice: Int) -> Int {
+  puzzle.hanging().tubes_not_in(puzzle.lineup.choices[choice]).size
+}
+
+// Of several equal peaks, this is the first.
+fn position_of_peak(values: [Int]) -> Int {
+  proved require values.size > 0
+  claim 0 <= result < values.size and every value in values { value <= values[result] }
+
+  var best = 0
+  for i, value in values {
+    if value > values[best] { best = i }
+  }
+
+  best
+}
+
+fn clarities_of(tube: Tube, water: Water, ticks: Int) -> List<Int> {
+  probes = probes_along(tube)
+  List.filled_by(ticks, tick => clarity(water.at(seconds_of(tick)), probes))
+}
+
+const probe_count = 16
+
+// Places that are spread along a tube, even one that has only a few corners.
+fn probes_along(tube: Tube) -> List<Point> {
+  List.filled_by(probe_count, i => {
+    progress = i * (tube.points.size - 1)
+    (from, to) = (tube.points[progress / probe_count], tube.points[progress / probe_count + 1])
+    share = progress % probe_count
+    Point {
+      x: i16(from.x + (Int(to.x) - from.x) * share / probe_count),
+      y: i16(from.y + (Int(to.y) - from.y) * share / probe_count),
+    }
+  })
+}
+
+// The clarity of a detail in perfectly still water.
+pub const full_clarity = 10_000
+
+// A detail is half clear when the water throws it by this many pixels.
+const half_clear_shift = 7.0
+
+fn clarity(surface: Surface, probes: [Point]) -> Int {
+  var squares = 0.0
+  for point in probes {
+    shift = surface.shift(F64(column_of(point)), F64(row_of(point)))
+    squares += shift.x * shift.x + shift.y * shift.y
+  }
+
+  blur = squares / F64(probes.size) / (half_clear_shift * half_clear_shift)
+  (F64(full_clarity) / (1.0 + blur)).to_int_clamped(0, full_clarity)
+}
+
+pub fn Replay.percent_clear(self, tick: Tick) -> Int { @clarities[tick] * 100 / full_clarity }
+
+// Such as "amber star".
+pub fn Replay.detail_name(self) -> Text {
+  name = @outcome.round.design.name_of(@detail) else panic("only details differ")
+  "{@detail.color.name} {name}"
+}
