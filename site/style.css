@@ -111,6 +111,7 @@ h1 span {
 
 .stage {
   position: relative;
+  grid-area: 2 / 1;
   container-type: size;
 }
 
@@ -196,8 +197,10 @@ h1 span {
 .urgent b { color: var(--red) }
 
 .track {
+  --track-height: 40px;
+
   position: relative;
-  height: 40px;
+  height: var(--track-height);
   margin-top: 22px;
 }
 
@@ -300,6 +303,157 @@ h1 span {
 
 .glass { stroke-width: 68 }
 
+.marked { animation: pulse 0.7s ease-in-out infinite alternate }
+.marked .glass { stroke-width: 100 }
+.marked .halo { opacity: 0.3; stroke-width: 300 }
+
+@keyframes pulse {
+  to { opacity: 0.4 }
+}
+
+/* The replay */
+
+.clearest { --mark: var(--cyan) }
+.ended { --mark: var(--amber) }
+
+.review {
+  position: relative;
+  display: grid;
+  grid-area: 2 / 1;
+  grid-template: "verdict verdict" auto "clearest ended" 1fr / 1fr 1fr;
+  justify-self: center;
+  align-items: center;
+  width: 100%;
+  max-width: 72rem;
+  padding: 10px 20px 0;
+}
+
+.verdict {
+  grid-area: verdict;
+  justify-self: center;
+  padding: 10px 24px 12px;
+  border: 1px solid var(--edge);
+  border-radius: var(--radius);
+  background: rgb(7 7 14 / 0.86);
+  text-align: center;
+}
+
+.verdict h2 {
+  color: var(--red);
+  font-size: 1.5rem;
+}
+
+.verdict.right h2 { color: var(--green) }
+
+.moment {
+  display: grid;
+  gap: 8px;
+  width: clamp(110px, 19vh, 170px);
+  padding: 8px;
+  border: 1px solid var(--edge);
+  border-radius: var(--radius);
+  background: rgb(7 7 14 / 0.86);
+  text-align: center;
+}
+
+.moment.ended { justify-self: end }
+.moment:hover, .moment[aria-pressed=true] { border-color: var(--mark) }
+.moment small { color: var(--mark) }
+
+.moment canvas {
+  width: 100%;
+  height: auto;
+  border-radius: 8px;
+  background: var(--panel);
+}
+
+.moment .figure span {
+  color: var(--faint);
+  font-size: 0.85rem;
+}
+
+.replaying { grid-template-columns: auto 1fr auto }
+.replaying .track { margin-block: 18px }
+.clarity { fill: #454a8c }
+.replaying .track > svg { background: var(--panel) }
+
+.marker {
+  position: absolute;
+  color: var(--mark);
+  font-size: 0.75rem;
+  font-weight: 700;
+  line-height: 18px;
+  translate: -50%;
+}
+
+.marker.clearest { bottom: 100% }
+.marker.ended { top: 100% }
+
+.marker::after {
+  position: absolute;
+  left: calc(50% - 1px);
+  width: 2px;
+  height: var(--track-height);
+  background: var(--mark);
+  content: "";
+}
+
+.marker.clearest::after { top: 100% }
+.marker.ended::after { bottom: 100% }
+
+.playhead {
+  position: absolute;
+  top: 50%;
+  width: 14px;
+  height: 14px;
+  border-radius: 50%;
+  background: var(--ink);
+  box-shadow: 0 0 0 2px var(--night);
+  translate: -50% -50%;
+}
+
+.track:has(:focus-visible) .playhead { outline: 2px solid var(--ink); outline-offset: 3px }
+
+/* The real slider is unseen. It's wider than the graph by its thumb, so that the two line up. */
+.track input {
+  position: absolute;
+  inset: 0 -8px;
+  width: calc(100% + 16px);
+  max-width: none;
+  height: 100%;
+  margin: 0;
+  opacity: 0;
+  cursor: ew-resize;
+}
+
+/* With no room beside the puddle, the verdict and the close-ups go below it. */
+@media (width < 960px) or (height < 620px) {
+  .review {
+    grid-area: auto;
+    gap: 8px;
+    max-width: 36rem;
+    padding: 4px 12px 0;
+  }
+
+  .verdict {
+    padding: 0;
+    border: 0;
+    font-size: 0.9rem;
+  }
+
+  .verdict h2 { font-size: 1.25rem }
+
+  .moment {
+    grid-template-columns: 62px 1fr;
+    align-items: center;
+    width: 100%;
+    padding: 5px;
+    text-align: left;
+  }
+
+  .moment small { letter-spacing: 0.03em }
+}
+
 @media (width < 720px) {
   .game > header { padding-inline: 12px }
 
@@ -311,7 +465,9 @@ h1 span {
   }
 
   .prize b { font-size: 1.6rem }
-  .track { height: 28px }
+  .track { --track-height: 28px }
+  .replaying { grid-template-columns: auto 1fr auto }
+  .replaying button.primary { padding-inline: 16px }
 
   .choices {
     flex-wrap: wrap;

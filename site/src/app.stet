@@ -4,6 +4,7 @@ import ./game
 import ./rules/night { rounds_in_a_night }
 import ./views/choices { Choices }
 import ./views/meter { Meter }
+import ./views/review { Review }
 import ./views/stage { Street }
 import ./views/welcome { Welcome }
 
@@ -28,13 +29,7 @@ view Page() {
     if game.phase == :title {
       <Welcome/>
     } else {
-      if game.phase == :reviewing {
-        <div class="dashboard">
-          <button class="primary" autofocus on.click={game.move_on()}>"Next sign"</button>
-        </div>
-      } else {
-        <Meter/>
-      }
+      if game.replay is some(replay) { <Review replay={replay}/> } else { <Meter/> }
       <Choices/>
     }
   </main>

@@ -46,7 +46,7 @@ test "a right answer scores what the meter showed, and only once" {
   tab = start_night()
   watch_until(tab, 1200ms)
   tab.click("Sign {right_sign(0)}")
-  expect figure(tab, "score") == "856"
+  expect figure(tab, "score") == "856" and tab.is_visible("You read it! +856")
   tab.press("{right_sign(0)}")
   tab.press("{wrong_sign(0)}")
   expect figure(tab, "score") == "856" and tab.texts(css(".tag")) == ["The sign"]

@@ -1,6 +1,7 @@
 // What's happening on the page, and the clock that drives it.
 import router
 import ./rules/night { Answer, Night, NightNumber }
+import ./rules/replay { Replay }
 import ./rules/traffic { Tick, last_splash, seconds_of, ticks_per_second }
 import ./scene/taxi { approach_seconds }
 
@@ -14,6 +15,20 @@ pub var clock = title_opening
 
 // Answers are taken from the first splash until the last.
 pub live now: Tick? = if @phase == :watching { tick_at(@clock) } else { none }
+
+pub live replay: Replay? = if @phase == :reviewing {
+  @night.outcomes.last().map(outcome => Replay(outcome))
+} else {
+  none
+}
+
+// Where the replay has stopped. It's none while the replay is rolling.
+pub var frozen_at: Tick? = none
+pub live shown_tick: Tick = tick_at(@clock) else 0
+
+// The replay shows this many seconds before it freezes, in slow motion.
+const run_up = 1.2
+const replay_speed = 0.7
 
 // The title opens where its reflection can almost be read.
 const title_opening = 10.4
@@ -46,7 +61,20 @@ pub fn choose(choice: Int) {
 }
 
 fn settle(answer: Answer?) {
-  if @night.settle(answer) { @phase = :reviewing }
+  if not @night.settle(answer) { return }
+  @phase = :reviewing
+  rewind()
+}
+
+pub fn rewind() {
+  reviewed = @replay else return
+  @frozen_at = none
+  @clock = max(seconds_of(reviewed.clearest) - run_up, 0.0)
+}
+
+pub fn freeze(at: Tick) {
+  @frozen_at = at
+  @clock = seconds_of(at)
 }
 
 pub fn move_on() {
@@ -80,6 +108,13 @@ fn advance(seconds: F64) {
       @clock = later
       if later >= seconds_of(last_splash) { settle(none) }
     }
-    :reviewing => {}
+    :reviewing => roll_replay(seconds * replay_speed)
   }
+}
+
+fn roll_replay(seconds: F64) {
+  reviewed = @replay else return
+  if @frozen_at is not none { return }
+  @clock += seconds
+  if @clock >= seconds_of(reviewed.clearest) { freeze(reviewed.clearest) }
 }

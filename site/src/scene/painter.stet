@@ -48,17 +48,17 @@ pub fn Painter.new(scene: Scene) -> Painter {
 }
 
 // The first taxi hits at 0 seconds, and the sign is dark until then.
+fn is_lit(seconds: F64) -> Bool { seconds >= 0.0 }
+
 pub fn Painter.draw(self, pen: Pen, seconds: F64) {
-  is_lit = seconds >= 0.0
-  pen.draw_image(if is_lit { @lit_street.canvas } else { @dark_street.canvas }, 0, 0)
-  @draw_pool(pen, seconds, is_lit)
+  pen.draw_image(if is_lit(seconds) { @lit_street.canvas } else { @dark_street.canvas }, 0, 0)
+  @draw_pool(pen, seconds)
   for taxi in @water.taxis { draw_taxi(pen, taxi, seconds) }
   draw_rain(pen, seconds)
 }
 
-fn Painter.draw_pool(self, pen: Pen, seconds: F64, is_lit: Bool) {
-  pixels = Uint8ClampedArray(mirror.paint(@mirror, seconds, is_lit))
-  @pool.put_image_data(ImageData(pixels, pool_width, pool_height), 0, 0)
+fn Painter.draw_pool(self, pen: Pen, seconds: F64) {
+  put_pool(@pool, @mirror, seconds)
   pen.draw_image(@pool.canvas, pool_left, pool_top)
 
   @bloom.clear_rect(0, 0, bloom_width, bloom_height)
@@ -69,4 +69,9 @@ fn Painter.draw_pool(self, pen: Pen, seconds: F64, is_lit: Bool) {
   pen.global_alpha = 0.45
   pen.draw_image(@bloom.canvas, pool_left, pool_top, pool_width, pool_height)
   pen.restore()
+}
+
+pub fn put_pool(pool: Pen, source: Mirror, seconds: F64) {
+  pixels = Uint8ClampedArray(mirror.paint(source, seconds, is_lit(seconds)))
+  pool.put_image_data(ImageData(pixels, pool_width, pool_height), 0, 0)
 }

@@ -1,5 +1,6 @@
 // The row of signs to choose from.
 import ../game
+import ../rules/sign { Tube }
 import ./sign_picture { SignPicture }
 
 pub view Choices() {
@@ -20,7 +21,7 @@ pub view Choices() {
         aria-label="Sign {i + 1}"
         on.click={game.choose(i)}
       >
-        <SignPicture sign={sign}/>
+        <SignPicture sign={sign} marked={marked_tubes(i)}/>
         <kbd>"{i + 1}"</kbd>
         if is_hanging {
           <span class="tag">"The sign"</span>
@@ -30,4 +31,13 @@ pub view Choices() {
       </button>
     }
   </div>
+}
+
+// In the replay, the hanging sign marks the deciding detail, and its rival marks where it's wrong.
+fn marked_tubes(choice: Int) -> List<Tube> {
+  replay = game.replay else return []
+  puzzle = replay.outcome.round.puzzle
+  if choice == puzzle.answer { return [replay.detail] }
+  if choice != replay.rival { return [] }
+  puzzle.lineup.choices[choice].tubes_not_in(puzzle.hanging())
 }

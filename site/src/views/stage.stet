@@ -3,6 +3,7 @@ import browser
 import ../game
 import ../scene/frame { frame_height, frame_width, pen_of }
 import ../scene/painter { Painter, Scene }
+import ../scene/spotlight { draw_spotlight }
 import ../scene/title { title_scene }
 
 pub view Street() {
@@ -27,8 +28,9 @@ fn animate(canvas: HTMLCanvasElement, scene: Scene) {
   pen.scale(sharpness, sharpness)
   painter = Painter(scene)
   loop {
-    shown = game.clock
-    painter.draw(pen, shown)
-    await until game.clock != shown
+    (clock, phase) = (game.clock, game.phase)
+    painter.draw(pen, clock)
+    if game.replay is some(replay) { draw_spotlight(pen, replay.detail) }
+    await until game.clock != clock or game.phase != phase
   }
 }

@@ -1,0 +1,104 @@
+// The replay, as a player meets it. In night 1 the first sign is number 3, and number 2 has a crown
+// in place of its diamond.
+import test_tabs { BrowserTab, css, wait }
+import ./player { peak, start_night, street_color, watch_until }
+
+with test_tabs
+
+fn mistake_at(time: Duration) -> BrowserTab {
+  tab = start_night()
+  watch_until(tab, time)
+  tab.click("Sign 2")
+  tab
+}
+
+// The diamond's four corners, where calm water reflects them.
+fn diamond_corners(tab: BrowserTab) -> List<Int> {
+  [(895.0, 408.0), (927.0, 446.0), (895.0, 484.0), (863.0, 446.0)].map(((x, y)) => {
+    peak(street_color(tab, x, y))
+  })
+}
+
+// The tick at which the graph is highest.
+fn graph_peak(tab: BrowserTab) -> Int {
+  points = (tab.attribute(css(".clarity"), "points") else "").words().list()
+  heights =
+    points.map(point => point.split(',').list().map(part => part.to_int() else panic("a number")))
+  (heights.min_by(point => point[1]) else panic("there's a graph"))[0]
+}
+
+test "the replay rolls up to the clearest instant, and stays frozen there" {
+  tab = mistake_at(4200ms)
+  expect tab.value("Replay time") == "250"
+  wait(1s)
+  expect tab.value("Replay time") == "320"
+  wait(5s)
+  expect tab.value("Replay time") == "370" and graph_peak(tab) == 370
+  expect diamond_corners(tab).all(light => light > 200)
+  tab.click("Watch again")
+  expect tab.value("Replay time") == "250"
+  wait(2s)
+  expect tab.value("Replay time") == "370"
+}
+
+test "the verdict and the timeline compare that instant with the answer" {
+  tab = mistake_at(4200ms)
+  expect tab.texts(css(".verdict > *")) == [
+    "Not that one",
+    "The deciding detail was the violet diamond. It was clearest at 3.70 s, and you answered 0.50 s later.",
+  ]
+  expect tab.texts(css(".moment .figure > *"))
+    == ["Clearest", "3.70 s", "98% clear", "You answered", "4.20 s", "11% clear"]
+
+  // The timeline ends at 6.99 seconds, just before the next taxi.
+  expect tab.attribute(css(".marker.clearest"), "style") == "left: 52.93%;"
+  expect tab.attribute(css(".marker.ended"), "style") == "left: 60.09%;"
+  expect tab.count(css(".marked")) == 2 and tab.count(css(".hanging .marked")) == 1
+}
+
+test "the replay shows the very water that the player saw" {
+  tab = start_night()
+  watch_until(tab, 4200ms)
+  seen = diamond_corners(tab)
+  expect seen.any(light => light < 150)
+  tab.click("Sign 2")
+  tab.click(css(".moment.ended"))
+  wait(3s)
+  expect tab.value("Replay time") == "420" and diamond_corners(tab) == seen
+}
+
+// How many of the diamond's corners are lit in a close-up, whose half width is 62 of the pool's
+// pixels.
+fn corners_lit(tab: BrowserTab, moment: Str) -> Int {
+  canvas = css(".moment.{moment} canvas")
+  half = tab.bounding_box(canvas).width / 2.0
+  [(0.0, -38.0), (32.0, 0.0), (0.0, 38.0), (-32.0, 0.0)].count(((x, y)) => {
+    peak(tab.color_at(canvas, half + x * half / 62.0, half + y * half / 62.0)) > 200
+  })
+}
+
+test "the close-ups show the detail whole at its clearest, and broken at the answer" {
+  tab = mistake_at(4200ms)
+  expect corners_lit(tab, "clearest") == 4 and corners_lit(tab, "ended") < 3
+}
+
+test "scrubbing stops a rolling replay, and the next round starts afresh" {
+  tab = mistake_at(4200ms)
+  tab.type("Replay time", "100")
+  wait(3s)
+  expect tab.value("Replay time") == "100"
+  tab.click("Next sign")
+  watch_until(tab, 2950ms)
+  tab.click("Sign 1")
+  start = tab.value("Replay time")
+  wait(250ms)
+  expect tab.value("Replay time") != start
+}
+
+test "a round that runs out has a replay of all of it" {
+  tab = start_night()
+  watch_until(tab, 18200ms)
+  expect tab.texts(css(".verdict h2")) == ["The last taxi beat you to it"]
+  expect tab.has_text(css(".verdict"), "and you didn't answer.")
+  expect tab.attribute("Replay time", "max") == "1799"
+}

@@ -1,0 +1,93 @@
+// The replay: a verdict, two close-ups to compare, and a timeline to scrub through.
+import browser
+import icons { Icon }
+import ../game
+import ../rules/replay { Replay, ended_at, full_clarity }
+import ../rules/traffic { Tick, seconds_of }
+import ../scene/frame { pen_of }
+import ../scene/painter { Scene }
+import ../scene/spotlight { draw_close_up }
+import ../wording { comparison, headline, stopwatch }
+
+pub view Review(replay: Replay) {
+  live ending = if replay.outcome.answer is none { "Last chance" } else { "You answered" }
+
+  <section class="review" aria-label="Replay">
+    <div id="verdict" class="verdict" class.right={replay.outcome.is_right()}>
+      <h2>{headline(replay.outcome)}</h2>
+      <p>"The deciding detail was the "<b>{replay.detail_name()}</b>". {comparison(replay)}"</p>
+    </div>
+    <Moment replay={replay} at={replay.clearest} label="Clearest" class="clearest"/>
+    <Moment replay={replay} at={ended_at(replay.outcome)} label={@ending} class="ended"/>
+  </section>
+  <div class="dashboard replaying">
+    <button class="ghost again" aria-label="Watch again" on.click={game.rewind()}>
+      <Icon name={icons.rotate_ccw}/>
+      <span class="wide-only">"Watch again"</span>
+    </button>
+    <Timeline replay={replay}/>
+    <button class="primary" autofocus aria-describedby="verdict" on.click={game.move_on()}>
+      "Next sign"
+    </button>
+  </div>
+}
+
+// A close-up of the detail at one instant, which takes the replay there when it's pressed.
+view Moment(replay: Replay, at: Tick, label: Str, ...button) {
+  <button class="moment plain" aria-pressed={game.frozen_at == at} on.click={game.freeze(at)} ...>
+    <canvas
+      width="280"
+      height="280"
+      aria-hidden="true"
+      on.mount={draw_close_up(
+        pen_of(element),
+        Scene.of(replay.outcome.round),
+        replay.detail,
+        seconds_of(at),
+      )}
+    ></canvas>
+    <span class="figure">
+      <small>{label}</small>
+      <b>{stopwatch(at)}</b>
+      <span>"{replay.percent_clear(at)}% clear"</span>
+    </span>
+  </button>
+}
+
+// A graph of the detail's clarity, with a slider laid over it.
+view Timeline(replay: Replay) {
+  live last = replay.clarities.size - 1
+  live outline = outline_of(replay.clarities)
+
+  <div class="track">
+    <svg viewBox="0 0 {@last} {full_clarity}" preserveAspectRatio="none" aria-hidden="true">
+      <polygon class="clarity" points={@outline}/>
+    </svg>
+    <span class="marker clearest" style.left="{percent_along(replay, replay.clearest)}%">
+      "Clearest"
+    </span>
+    <span class="marker ended" style.left="{percent_along(replay, ended_at(replay.outcome))}%">
+      if replay.outcome.answer is none { "End" } else { "You" }
+    </span>
+    <span class="playhead" style.left="{percent_along(replay, game.shown_tick)}%"></span>
+    <input
+      type="range"
+      aria-label="Replay time"
+      aria-valuetext={stopwatch(game.shown_tick)}
+      min="0"
+      max={@last}
+      value={game.shown_tick}
+      on.input={game.freeze(value)}
+    />
+  </div>
+}
+
+fn percent_along(replay: Replay, tick: Tick) -> F64 {
+  (100.0 * F64(tick) / F64(replay.clarities.size - 1)).round_to(2)
+}
+
+fn outline_of(clarities: [Int]) -> Text {
+  var points = "0,{full_clarity}"
+  for tick, clarity in clarities { points.add(" {tick},{full_clarity - clarity}") }
+  "{points} {clarities.size - 1},{full_clarity}"
+}

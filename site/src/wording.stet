@@ -1,0 +1,22 @@
+// The sentences that tell the player how they did.
+import ./rules/night { Outcome }
+import ./rules/replay { Replay }
+import ./rules/traffic { seconds_of }
+
+pub fn stopwatch(ticks: Int) -> Text { "{seconds_of(ticks).to_fixed(2)} s" }
+
+pub fn headline(outcome: Outcome) -> Text {
+  if outcome.answer is none { return "The last taxi beat you to it" }
+  if outcome.is_right() { "You read it! +{outcome.points().with_commas()}" } else { "Not that one" }
+}
+
+pub fn comparison(replay: Replay) -> Text {
+  "It was clearest at {stopwatch(replay.clearest)}, and {timing(replay.clearest, replay.outcome.answer?.at)}."
+}
+
+fn timing(clearest: Int, answered: Int?) -> Text {
+  at = answered else return "you didn't answer"
+  if at == clearest { return "you answered at that very instant" }
+  if at > clearest { return "you answered {stopwatch(at - clearest)} later" }
+  "you answered {stopwatch(clearest - at)} before that"
+}
