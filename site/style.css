@@ -426,6 +426,78 @@ h1 span {
   cursor: ew-resize;
 }
 
+/* The end of a night */
+
+.summary {
+  inset-block-start: 26%;
+  gap: 8px;
+}
+
+.summary h2 {
+  color: var(--cyan);
+  font-size: 1.15rem;
+  letter-spacing: 0.16em;
+  text-transform: uppercase;
+}
+
+.summary p { max-width: 32rem }
+
+.summary .total {
+  color: #fff3d6;
+  font-size: clamp(2.8rem, 10vh, 5rem);
+  line-height: 1;
+  text-shadow: 0 0 6px var(--amber), 0 0 28px var(--amber);
+}
+
+.summary .row {
+  justify-content: center;
+  gap: 12px;
+  margin-top: 10px;
+}
+
+.summary [role=status] {
+  min-height: 1.5em;
+  font-size: 0.85rem;
+  overflow-wrap: anywhere;
+}
+
+.game .rivalry { color: var(--amber) }
+
+button.secondary {
+  height: auto;
+  padding: 11px 22px;
+  border: 1px solid #6b6b9c;
+  border-radius: 999px;
+  background: var(--panel);
+  font-size: 1.05rem;
+}
+
+.recap {
+  display: grid;
+  grid-template-columns: repeat(6, 1fr);
+  gap: 10px;
+  margin: 16px 0 0;
+  padding: 0 20px;
+  list-style: none;
+}
+
+.recap li {
+  display: grid;
+  align-content: start;
+  margin: 0;
+  padding: 6px 6px 10px;
+  border: 1px solid var(--edge);
+  border-radius: var(--radius);
+  background: var(--panel);
+  font-size: 0.9rem;
+  text-align: center;
+}
+
+.recap span { color: var(--faint) }
+.recap b { color: var(--green) }
+.missed b { color: var(--red) }
+.missed .sign { opacity: 0.35 }
+
 /* With no room beside the puddle, the verdict and the close-ups go below it. */
 @media (width < 960px) or (height < 620px) {
   .review {
@@ -481,4 +553,17 @@ h1 span {
   }
 
   .choice kbd { display: none }
+  .is-finished .stage { min-height: 400px }
+  .summary { inset-block-start: 14% }
+
+  .recap {
+    grid-template-columns: repeat(3, 1fr);
+    gap: 6px;
+    padding: 0 12px;
+  }
+
+  .recap li {
+    padding-inline: 2px;
+    font-size: 0.75rem;
+  }
 }

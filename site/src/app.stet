@@ -6,6 +6,7 @@ import ./views/choices { Choices }
 import ./views/meter { Meter }
 import ./views/review { Review }
 import ./views/stage { Street }
+import ./views/summary { Recap, Summary }
 import ./views/welcome { Welcome }
 
 const config = site.Config { base: "./", wasm: ["site/src/water/mirror"] }
@@ -25,9 +26,12 @@ view Page() {
     <div class="stage">
       <Street/>
       if game.phase == :studying { <Briefing/> }
+      if game.phase == :finished { <Summary/> }
     </div>
     if game.phase == :title {
       <Welcome/>
+    } else if game.phase == :finished {
+      <Recap/>
     } else {
       if game.replay is some(replay) { <Review replay={replay}/> } else { <Meter/> }
       <Choices/>
@@ -38,7 +42,11 @@ view Page() {
 view Header() {
   <header>
     <h1><span>"Read the"</span>" Puddle"</h1>
-    if game.phase != :title {
+    if game.phase == :title {
+      if game.best > 0 {
+        <p class="figure best"><small>"Your best"</small><b>{game.best.with_commas()}</b></p>
+      }
+    } else {
       <p class="figure progress">
         <small>"Sign"</small><b>"{game.night.index + 1} of {rounds_in_a_night}"</b>
       </p>

@@ -1,14 +1,19 @@
 // What's happening on the page, and the clock that drives it.
-import router
+import storage
+import ./challenge { linked_night }
 import ./rules/night { Answer, Night, NightNumber }
 import ./rules/replay { Replay }
 import ./rules/traffic { Tick, last_splash, seconds_of, ticks_per_second }
 import ./scene/taxi { approach_seconds }
 
-pub type Phase = title | studying | watching | reviewing
+pub type Phase = title | studying | watching | reviewing | finished
 
 pub var night = Night(linked_night() else any_night())
 pub var phase = Phase.title
+
+live saved_best = storage.slot("best-score", 0)
+pub live best = @saved_best.value
+pub var is_new_best = false
 
 // The instant that's on the canvas, in seconds from the first taxi's splash.
 pub var clock = title_opening
@@ -33,14 +38,12 @@ const replay_speed = 0.7
 // The title opens where its reflection can almost be read.
 const title_opening = 10.4
 
-// While the player studies the choices, the clock goes round and round long before any taxi.
+// While the sign is dark, the clock goes round and round long before any taxi.
 const long_before = -60.0
 
 fn tick_at(seconds: F64) -> Tick? {
   Tick.of((seconds * F64(ticks_per_second)).round().to_int_clamped())
 }
-
-fn linked_night() -> NightNumber? { NightNumber.of(try (try router.query("night")).to_int()) }
 
 fn any_night() -> NightNumber { 1 + Random.below(999_999) }
 
@@ -62,8 +65,14 @@ pub fn choose(choice: Int) {
 
 fn settle(answer: Answer?) {
   if not @night.settle(answer) { return }
+  if @night.is_over() { save_best(@night.score()) }
   @phase = :reviewing
   rewind()
+}
+
+fn save_best(score: Int) {
+  @is_new_best = score > @best
+  if @is_new_best { @saved_best.set(score) }
 }
 
 pub fn rewind() {
@@ -78,8 +87,18 @@ pub fn freeze(at: Tick) {
 }
 
 pub fn move_on() {
-  if @phase != :reviewing or @night.is_over() { return }
-  @night.move_on()
+  if @phase != :reviewing { return }
+  if @night.is_over() {
+    @phase = :finished
+    @clock = long_before
+  } else {
+    @night.move_on()
+    study()
+  }
+}
+
+pub fn start_another_night() {
+  @night = Night(any_night())
   study()
 }
 
@@ -103,7 +122,7 @@ fn advance(seconds: F64) {
     } else {
       -approach_seconds
     }
-    :studying => @clock = if later < -approach_seconds { later } else { long_before }
+    :studying | :finished => @clock = if later < -approach_seconds { later } else { long_before }
     :watching => {
       @clock = later
       if later >= seconds_of(last_splash) { settle(none) }

@@ -20,3 +20,20 @@ fn timing(clearest: Int, answered: Int?) -> Text {
   if at > clearest { return "you answered {stopwatch(at - clearest)} later" }
   "you answered {stopwatch(clearest - at)} before that"
 }
+
+pub table rank(score: Int) -> Str {
+  0..=1499    => "Soaked to the socks"
+  1500..=2799 => "Window shopper"
+  2800..=3799 => "Night owl"
+  3800..=4599 => "Veteran cabbie"
+  else        => "Puddle oracle"
+}
+
+pub fn against_friend(ours: Int, theirs: Int) -> Text {
+  if ours == theirs { return "You tied with your friend." }
+  if ours > theirs {
+    return "You beat your friend by {(ours - theirs).with_commas()}."
+  }
+
+  "Your friend is ahead by {(theirs - ours).with_commas()}."
+}

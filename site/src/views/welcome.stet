@@ -1,4 +1,5 @@
 // The first screen, which says how to play.
+import ../challenge { score_to_beat }
 import ../game
 
 pub view Welcome() {
@@ -15,6 +16,11 @@ pub view Welcome() {
         <b>"Answer early"</b>"The calmer you let the water get, the less a right answer is worth."
       </li>
     </ol>
+    if score_to_beat(game.night.number) is some(theirs) {
+      <p class="rivalry">
+        "A friend scored {theirs.with_commas()} on these signs. Can you beat that?"
+      </p>
+    }
     <button class="primary" autofocus on.click={game.study()}>"Start the night"</button>
   </section>
 }

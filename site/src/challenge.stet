@@ -1,0 +1,21 @@
+// A link that lets a friend play the same night, and gives them a score to beat.
+import browser
+import router
+import ./rules/night { Night, NightNumber, rounds_in_a_night }
+import ./rules/traffic { top_prize }
+
+type Score = Int where 0 <= it <= rounds_in_a_night * top_prize
+
+pub fn linked_night() -> NightNumber? { NightNumber.of(try number_in_address("night")) }
+
+// The friend's score, if this is the night that they sent.
+pub fn score_to_beat(night: NightNumber) -> Int? {
+  if linked_night() != night { return none }
+  try Score.of(try number_in_address("beat"))
+}
+
+fn number_in_address(name: Str) -> Int? { (try router.query(name)).to_int() }
+
+pub fn link_to(night: Night) -> Text {
+  "{window.location.origin}{window.location.pathname}?night={night.number}&beat={night.score()}"
+}

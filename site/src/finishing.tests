@@ -1,0 +1,68 @@
+// Whole nights, and what comes after them.
+import test_tabs { BrowserTab, css, wait }
+import ./player { figure, open_game, right_sign, start_night, watch_until, wrong_sign }
+
+with test_tabs
+
+// Answers each sign after 0.2 seconds, for 976 points if it's among the first `right`.
+fn play_night(tab: BrowserTab, right: Int) {
+  for index in 0..6 {
+    watch_until(tab, 200ms)
+    tab.press("{if index < right { right_sign(index) } else { wrong_sign(index) }}")
+    tab.click(if index < 5 { "Next sign" } else { "See your night" })
+  }
+}
+
+test "a night ends with its score, and how each sign went" {
+  set_time_limit(120s)
+  tab = start_night()
+  for index, time in [1200ms, 200ms, 18200ms, 6450ms, 450ms, 3200ms] {
+    watch_until(tab, time)
+    tab.press("{if index == 1 { wrong_sign(index) } else { right_sign(index) }}")
+    tab.press("enter")
+  }
+
+  expect tab.texts(css(".recap b")) == [
+    "+856 at 1.20 s", "Misread at 0.20 s", "Too late", "+586 at 6.45 s", "+946 at 0.45 s",
+    "+641 at 3.20 s",
+  ]
+  expect tab.texts(css(".recap li:first-child > span")) == ["Midnight Ramen"]
+  expect tab.texts(css(".summary h2, .total, .tally"))
+    == ["Night owl", "3,029", "You read 4 of 6 signs. That's your best night yet."]
+  expect tab.count(css(".rivalry")) == 0
+
+  tab.click("Play another night")
+  expect (figure(tab, "score"), figure(tab, "progress")) == ("0", "1 of 6")
+  expect tab.is_visible("Hail a taxi")
+}
+
+test "the best score outlasts a reload, and a worse night" {
+  set_time_limit(120s)
+  tab = start_night()
+  play_night(tab, 2)
+  tab.reload()
+  wait(500ms)
+  expect figure(tab, "best") == "1,952"
+  tab.click("Start the night")
+  play_night(tab, 1)
+  expect tab.texts(css(".tally")) == ["You read 1 of 6 signs. Your best is 1,952."]
+}
+
+test "a challenge carries the night and the score, there and back" {
+  set_time_limit(120s)
+  tab = open_game("/?night=1&beat=2500")
+  expect tab.texts(css(".rivalry")) == ["A friend scored 2,500 on these signs. Can you beat that?"]
+  tab.click("Start the night")
+  play_night(tab, 3)
+  expect tab.texts(css(".rivalry")) == ["You beat your friend by 428."]
+  tab.click("Challenge a friend")
+  expect (tab.copied() else "").ends_with("/?night=1&beat=2928")
+  expect tab.has_text(css(".summary"), "Link copied.")
+}
+
+test "a damaged link still gives a game, with nobody to beat" {
+  tab = open_game(each("/?night=0&beat=5", "/?night=x", "/?night=1&beat=6001", "/?beat=5"))
+  expect tab.count(css(".rivalry")) == 0
+  tab.click("Start the night")
+  expect tab.count(css(".choice")) == 4
+}

@@ -1,0 +1,69 @@
+// The end of a night: the score, and how each sign went.
+import ../challenge { link_to, score_to_beat }
+import ../game
+import ../rules/night { Outcome }
+import ../wording { against_friend, rank, stopwatch }
+import ./sign_picture { SignPicture }
+
+pub view Summary() {
+  live score = game.night.score()
+  live signs_read = game.night.outcomes.count(outcome => outcome.is_right())
+
+  <section class="briefing summary">
+    <h2>{rank(@score)}</h2>
+    <p class="total">{@score.with_commas()}</p>
+    <p class="tally">
+      "You read {@signs_read} of {game.night.outcomes.size} signs. "
+      if game.is_new_best {
+        "That's your best night yet."
+      } else {
+        "Your best is {game.best.with_commas()}."
+      }
+    </p>
+    if score_to_beat(game.night.number) is some(theirs) {
+      <p class="rivalry">{against_friend(@score, theirs)}</p>
+    }
+    <Buttons/>
+  </section>
+}
+
+view Buttons() {
+  var notice = ""
+
+  action copy_link() {
+    skip if running
+
+    link = link_to(game.night)
+    @notice = if await Clipboard.write(link) {
+      "Link copied. It has these same signs, and your score to beat."
+    } else {
+      "Send them this link: {link}"
+    }
+  }
+
+  <div class="row">
+    <button class="primary" autofocus on.click={game.start_another_night()}>
+      "Play another night"
+    </button>
+    <button class="secondary" on.click={copy_link()}>"Challenge a friend"</button>
+  </div>
+  <p role="status">{@notice}</p>
+}
+
+pub view Recap() {
+  <ol class="recap" aria-label="Tonight's signs">
+    for i, outcome in game.night.outcomes key i {
+      <li class.missed={not outcome.is_right()}>
+        <SignPicture sign={outcome.round.puzzle.hanging()}/>
+        <span>{outcome.round.design.name}</span>
+        <b>{result_of(outcome)}</b>
+      </li>
+    }
+  </ol>
+}
+
+fn result_of(outcome: Outcome) -> Text {
+  answer = outcome.answer else return "Too late"
+  if not outcome.is_right() { return "Misread at {stopwatch(answer.at)}" }
+  "+{outcome.points().with_commas()} at {stopwatch(answer.at)}"
+}
