@@ -85,6 +85,7 @@ button.primary:hover { background: #ffd680 }
 }
 
 .game > header .figure { text-align: right }
+.game > header button { background: none }
 
 h1 {
   margin-right: auto;

@@ -1,7 +1,9 @@
+import icons { Icon }
 import site
 import widgets/shortcuts
 import ./game
 import ./rules/night { rounds_in_a_night }
+import ./sound
 import ./views/choices { Choices }
 import ./views/meter { Meter }
 import ./views/review { Review }
@@ -52,6 +54,14 @@ view Header() {
       </p>
       <p class="figure score"><small>"Score"</small><b>{game.night.score().with_commas()}</b></p>
     }
+    <button
+      class="ghost icon"
+      aria-label="Sound"
+      aria-pressed={not sound.is_muted}
+      on.click={sound.toggle()}
+    >
+      if sound.is_muted { <Icon name={icons.volume_x}/> } else { <Icon name={icons.volume_2}/> }
+    </button>
   </header>
 }
 

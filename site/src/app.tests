@@ -121,3 +121,11 @@ test "someone who goes only by what's drawn can pick the right sign once the wat
   tab.click("Sign {best}")
   expect figure(tab, "score") == "401"
 }
+
+test "sound can be turned off, and stays off" {
+  tab = open_game()
+  expect tab.attribute("Sound", "aria-pressed") == "true"
+  tab.click("Sound")
+  tab.reload()
+  expect tab.attribute("Sound", "aria-pressed") == "false"
+}

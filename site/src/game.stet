@@ -5,6 +5,7 @@ import ./rules/night { Answer, Night, NightNumber }
 import ./rules/replay { Replay }
 import ./rules/traffic { Tick, last_splash, seconds_of, ticks_per_second }
 import ./scene/taxi { approach_seconds }
+import ./sound
 
 pub type Phase = title | studying | watching | reviewing | finished
 
@@ -56,6 +57,7 @@ pub fn hail_taxi() {
   if @phase != :studying { return }
   @phase = :watching
   @clock = -approach_seconds
+  sound.horn()
 }
 
 pub fn choose(choice: Int) {
@@ -65,6 +67,7 @@ pub fn choose(choice: Int) {
 
 fn settle(answer: Answer?) {
   if not @night.settle(answer) { return }
+  if @night.outcomes[@night.index].is_right() { sound.right() } else { sound.wrong() }
   if @night.is_over() { save_best(@night.score()) }
   @phase = :reviewing
   rewind()
@@ -115,20 +118,24 @@ task keep_time {
 }
 
 fn advance(seconds: F64) {
-  later = @clock + seconds
   match @phase {
-    :title => @clock = if later < seconds_of(last_splash) - approach_seconds {
-      later
-    } else {
-      -approach_seconds
-    }
-    :studying | :finished => @clock = if later < -approach_seconds { later } else { long_before }
-    :watching => {
-      @clock = later
-      if later >= seconds_of(last_splash) { settle(none) }
-    }
+    :title => idle(seconds, -approach_seconds, seconds_of(last_splash) - approach_seconds)
+    :studying | :finished => idle(seconds, long_before, -approach_seconds)
+    :watching => run_round(seconds)
     :reviewing => roll_replay(seconds * replay_speed)
   }
+}
+
+// Takes the clock round and round one stretch of time.
+fn idle(seconds: F64, start: F64, end: F64) {
+  @clock = if @clock + seconds < end { @clock + seconds } else { start }
+}
+
+fn run_round(seconds: F64) {
+  before = @clock
+  @clock += seconds
+  if @night.round.water.taxis.any(taxi => before < taxi.hits_at <= @clock) { sound.splash() }
+  if @clock >= seconds_of(last_splash) { settle(none) }
 }
 
 fn roll_replay(seconds: F64) {
