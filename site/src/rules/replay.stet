@@ -11,12 +11,14 @@ pub type Replay {
   // The deciding detail is the tube that tells the hanging sign from this wrong choice.
   pub readonly rival: Int,
   pub readonly detail: Tube,
-  // The detail's clarity at each tick, until the first taxi after the round ended.
+  // The detail's clarity at each tick, from the first taxi until the one that ends the replay.
   pub readonly clarities: List<Int>,
   pub readonly clearest: Tick,
 }
   claim @clearest < @clarities.size and ended_at(@outcome) < @clarities.size <= last_splash
   claim every clarity in @clarities { clarity <= @clarities[@clearest] }
+  // It never freezes on a blur if the detail would have been readable later in the round.
+  claim @clarities[@clearest] >= readable or @clarities.size == last_splash
 
 pub fn Replay.new(outcome: Outcome) -> Replay {
   spec puzzle = outcome.round.puzzle
@@ -29,11 +31,14 @@ pub fn Replay.new(outcome: Outcome) -> Replay {
     result.rival == given.choice
   }
 
-  claim result.clarities.size == next_splash(ended_at(outcome))
-
   rival = rival_in(outcome)
   detail = outcome.round.puzzle.tube_against(rival)
-  clarities = clarities_of(detail, outcome.round.water, next_splash(ended_at(outcome)))
+  var clarities = clarities_of(detail, outcome.round.water)
+
+  // The replay stops at the first taxi after the answer, unless the detail hadn't been readable
+  // yet.
+  first_readable = clarities.find_where(clarity => clarity >= readable) else (last_splash - 1)
+  clarities.truncate(next_splash(max(ended_at(outcome), first_readable)))
   Replay { outcome, rival, detail, clarities, clearest: position_of_peak(clarities) }
 }
 
@@ -72,9 +77,9 @@ fn position_of_peak(values: [Int]) -> Int {
   best
 }
 
-fn clarities_of(tube: Tube, water: Water, ticks: Int) -> List<Int> {
+fn clarities_of(tube: Tube, water: Water) -> List<Int> {
   probes = probes_along(tube)
-  List.filled_by(ticks, tick => clarity(water.at(seconds_of(tick)), probes))
+  List.filled_by(last_splash, tick => clarity(water.at(seconds_of(tick)), probes))
 }
 
 const probe_count = 16
@@ -94,6 +99,7 @@ fn probes_along(tube: Tube) -> List<Point> {
 
 // The clarity of a detail in perfectly still water.
 pub const full_clarity = 10_000
+const readable = 7_500
 
 // A detail is half clear when the water throws it by this many pixels.
 const half_clear_shift = 7.0

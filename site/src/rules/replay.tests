@@ -72,3 +72,11 @@ test "the clearest instant looks clearer on the screen than any that's under hal
     }
   }
 }
+
+test "after a hasty answer, the replay goes on until the detail can be read" {
+  replay = replay_of(deal_round(5, 5), 2, 295)
+  expect replay.detail_name() == "green stripe"
+  expect replay.clarities[..300].all(clarity => clarity < 1000)
+  expect replay.clearest > 300 and replay.percent_clear(replay.clearest) >= 75
+  expect [700, 1200].has(replay.clarities.size)
+}
