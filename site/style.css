@@ -26,11 +26,9 @@ h1, h2, p { margin: 0 }
 
 .game {
   display: grid;
-  grid-template: auto minmax(260px, 1fr) auto auto / minmax(0, 1fr);
+  grid-template: auto minmax(min(230px, 46vh), 1fr) auto auto / minmax(0, 1fr);
   max-width: 1680px;
-  height: 100dvh;
-  min-height: min-content;
-  max-height: 1040px;
+  min-height: min(100dvh, 1040px);
   margin: 0 auto;
   padding: 0 0 16px;
 }
@@ -145,10 +143,19 @@ h1 span {
   color: #c9c8e0;
 }
 
+@container (height < 300px) {
+  .briefing {
+    inset-block-start: 12%;
+    gap: 8px;
+    font-size: 0.85rem;
+  }
+}
+
 /* The first screen */
 
 .welcome {
   display: grid;
+  grid-template-columns: minmax(0, 1fr);
   justify-items: center;
   gap: 22px;
   padding: 20px 20px 12px;
@@ -429,6 +436,8 @@ h1 span {
 
 /* The end of a night */
 
+.is-finished { grid-template-rows: auto minmax(340px, 1fr) auto }
+
 .summary {
   inset-block-start: 26%;
   gap: 8px;
@@ -537,6 +546,9 @@ button.secondary {
     padding-inline: 12px;
   }
 
+  .welcome { gap: 14px; padding-top: 10px; font-size: 0.9rem }
+  .welcome ol { gap: 8px }
+  .welcome b { font-size: 1rem }
   .prize b { font-size: 1.6rem }
   .track { --track-height: 28px }
   .replaying { grid-template-columns: auto 1fr auto }
@@ -549,13 +561,14 @@ button.secondary {
   }
 
   .choice {
-    flex: 0 0 min(50% - 4px, 22vh);
+    flex: 0 0 min(50% - 4px, 21vh);
     padding: 2px;
   }
 
+  .is-reviewing .choice { flex-basis: calc((100% - 16px) / 3) }
   .choice kbd { display: none }
-  .is-finished .stage { min-height: 400px }
-  .summary { inset-block-start: 14% }
+  .summary { inset-block-start: 22% }
+  .summary .row button { padding-inline: 14px; font-size: 0.9rem }
 
   .recap {
     grid-template-columns: repeat(3, 1fr);
@@ -567,4 +580,20 @@ button.secondary {
     padding-inline: 2px;
     font-size: 0.75rem;
   }
+}
+
+/* A phone on its side has room for little but the puddle and the choices. */
+@media (height < 480px) {
+  .game { padding-bottom: 10px }
+  .game > header { min-height: 0; padding-block: 0 }
+  .figure b, .prize b { font-size: 1rem }
+  .dashboard { min-height: 0; padding-block: 2px 6px }
+  .track { --track-height: 20px }
+  .choices { flex-wrap: nowrap }
+  .choice kbd { display: none }
+  .choice { flex: 0 1 36vh; padding: 2px }
+}
+
+@media (prefers-reduced-motion: reduce) {
+  .marked { animation: none }
 }

@@ -9,7 +9,7 @@ fn play_night(tab: BrowserTab, right: Int) {
   for index in 0..6 {
     watch_until(tab, 200ms)
     tab.press("{if index < right { right_sign(index) } else { wrong_sign(index) }}")
-    tab.click(if index < 5 { "Next sign" } else { "See your night" })
+    tab.click(if index < 5 { "Next sign" } else { "Finish" })
   }
 }
 

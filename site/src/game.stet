@@ -70,7 +70,11 @@ fn settle(answer: Answer?) {
   if @night.outcomes[@night.index].is_right() { sound.right() } else { sound.wrong() }
   if @night.is_over() { save_best(@night.score()) }
   @phase = :reviewing
-  rewind()
+  if @replay is some(reviewed) and prefers_stillness() {
+    freeze(reviewed.clearest)
+  } else {
+    rewind()
+  }
 }
 
 fn save_best(score: Int) {
@@ -126,8 +130,12 @@ fn advance(seconds: F64) {
   }
 }
 
+// The ripples are the game, so they always move in a round. Elsewhere they can keep still.
+fn prefers_stillness() -> Bool { Window.matches_media("(prefers-reduced-motion: reduce)") }
+
 // Takes the clock round and round one stretch of time.
 fn idle(seconds: F64, start: F64, end: F64) {
+  if prefers_stillness() { return }
   @clock = if @clock + seconds < end { @clock + seconds } else { start }
 }
 

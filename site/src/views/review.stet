@@ -27,7 +27,7 @@ pub view Review(replay: Replay) {
     </button>
     <Timeline replay={replay}/>
     <button class="primary" autofocus aria-describedby="verdict" on.click={game.move_on()}>
-      if game.night.is_over() { "See your night" } else { "Next sign" }
+      if game.night.is_over() { "Finish" } else { "Next sign" }
     </button>
   </div>
 }

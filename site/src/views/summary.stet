@@ -16,7 +16,7 @@ pub view Summary() {
       "You read {@signs_read} of {game.night.outcomes.size} signs. "
       if game.is_new_best {
         "That's your best night yet."
-      } else {
+      } else if game.best > 0 {
         "Your best is {game.best.with_commas()}."
       }
     </p>
