@@ -33,9 +33,9 @@ test "with reduced motion, the title keeps still and the replay opens frozen" {
   wait(2s)
   expect List.filled_by(12, i => street_color(tab, F64(450 + 45 * i), 300)) == row
   tab.click("Start the night")
-  watch_until(tab, 4200ms)
+  watch_until(tab, 8200ms)
   tab.click("Sign 2")
-  expect tab.value("Replay time") == "370"
+  expect tab.value("Replay time") == "746"
 }
 
 test "a round can be played by keyboard alone" {

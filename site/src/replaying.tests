@@ -28,43 +28,43 @@ fn graph_peak(tab: BrowserTab) -> Int {
 }
 
 test "the replay rolls up to the clearest instant, and stays frozen there" {
-  tab = mistake_at(4200ms)
-  expect tab.value("Replay time") == "250"
+  tab = mistake_at(8200ms)
+  expect tab.value("Replay time") == "626"
   wait(1s)
-  expect tab.value("Replay time") == "320"
+  expect tab.value("Replay time") == "696"
   wait(5s)
-  expect tab.value("Replay time") == "370" and graph_peak(tab) == 370
+  expect tab.value("Replay time") == "746" and graph_peak(tab) == 746
   expect diamond_corners(tab).all(light => light > 200)
   tab.click("Watch again")
-  expect tab.value("Replay time") == "250"
+  expect tab.value("Replay time") == "626"
   wait(2s)
-  expect tab.value("Replay time") == "370"
+  expect tab.value("Replay time") == "746"
 }
 
 test "the verdict and the timeline compare that instant with the answer" {
-  tab = mistake_at(4200ms)
+  tab = mistake_at(8200ms)
   expect tab.texts(css(".verdict > *")) == [
     "Not that one",
-    "The deciding detail was the violet diamond. It was clearest at 3.70 s, and you answered 0.50 s later.",
+    "The deciding detail was the violet diamond. It was clearest at 7.46 s, and you answered 0.74 s later.",
   ]
   expect tab.texts(css(".moment .figure > *"))
-    == ["Clearest", "3.70 s", "98% clear", "You answered", "4.20 s", "11% clear"]
+    == ["Clearest", "7.46 s", "99% clear", "You answered", "8.20 s", "45% clear"]
 
-  // The timeline ends at 6.99 seconds, just before the next taxi.
-  expect tab.attribute(css(".marker.clearest"), "style") == "left: 52.93%;"
-  expect tab.attribute(css(".marker.ended"), "style") == "left: 60.09%;"
+  // The timeline ends at 11.99 seconds, just before the next taxi.
+  expect tab.attribute(css(".marker.clearest"), "style") == "left: 62.22%;"
+  expect tab.attribute(css(".marker.ended"), "style") == "left: 68.39%;"
   expect tab.count(css(".marked")) == 2 and tab.count(css(".hanging .marked")) == 1
 }
 
 test "the replay shows the very water that the player saw" {
   tab = start_night()
-  watch_until(tab, 4200ms)
+  watch_until(tab, 8200ms)
   seen = diamond_corners(tab)
   expect seen.any(light => light < 150)
   tab.click("Sign 2")
   tab.click(css(".moment.ended"))
   wait(3s)
-  expect tab.value("Replay time") == "420" and diamond_corners(tab) == seen
+  expect tab.value("Replay time") == "820" and diamond_corners(tab) == seen
 }
 
 // How many of the diamond's corners are lit in a close-up, whose half width is 62 of the pool's
@@ -78,12 +78,12 @@ fn corners_lit(tab: BrowserTab, moment: Str) -> Int {
 }
 
 test "the close-ups show the detail whole at its clearest, and broken at the answer" {
-  tab = mistake_at(4200ms)
+  tab = mistake_at(8200ms)
   expect corners_lit(tab, "clearest") == 4 and corners_lit(tab, "ended") < 3
 }
 
 test "scrubbing stops a rolling replay, and the next round starts afresh" {
-  tab = mistake_at(4200ms)
+  tab = mistake_at(8200ms)
   tab.type("Replay time", "100")
   wait(3s)
   expect tab.value("Replay time") == "100"

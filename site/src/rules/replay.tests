@@ -14,7 +14,7 @@ test "the first of equal peaks is the clearest" {
 
 test "the replay runs on to the next taxi, or to the last if there was no answer" {
   round = deal_round(1, 0)
-  expect [0, 299, 300, 1799].map(at => replay_of(round, 0, Tick(at)).clarities.size)
+  expect [0, 299, 300, 1799].map(at => replay_of(round, 3, Tick(at)).clarities.size)
     == [300, 300, 700, 1800]
   expect Replay(Outcome { round, answer: none }).clarities.size == 1800
 }
@@ -76,7 +76,7 @@ test "the clearest instant looks clearer on the screen than any that's under hal
 test "after a hasty answer, the replay goes on until the detail can be read" {
   replay = replay_of(deal_round(5, 5), 2, 295)
   expect replay.detail_name() == "green stripe"
-  expect replay.clarities[..300].all(clarity => clarity < 1000)
+  expect replay.clarities[..300].all(clarity => clarity < 2000)
   expect replay.clearest > 300 and replay.percent_clear(replay.clearest) >= 75
-  expect [700, 1200].has(replay.clarities.size)
+  expect replay.clarities.size == 700
 }

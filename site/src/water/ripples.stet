@@ -34,10 +34,11 @@ pub fn stir(puddle: Puddle, strength: F64, edit rng: Rng) -> Water {
     chop.push(wave(length, (F64(i) + rng.float() * 0.4) * 0.38, 9.0 / length.sqrt(), edit rng))
   }
 
-  // The swells cross at right angles, so their troughs always meet somewhere.
+  // The swells cross at right angles, so their troughs always meet somewhere. They beat at
+  // different rates, or they would always meet along the same lines and leave the rest rough.
   bearing = rng.float()
-  for i, length in [430.0, 560.0] {
-    swells.push(wave(length, bearing + F64(i) * 0.25, 0.17, edit rng))
+  for i, (length, rate) in [(560.0, 0.12), (430.0, 0.33)] {
+    swells.push(wave(length, bearing + F64(i) * 0.25, rate, edit rng))
   }
 
   Water { taxis, chop, swells, strength }

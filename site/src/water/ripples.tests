@@ -53,3 +53,10 @@ test "one fragment is readable while another isn't, and the steadiest keeps chan
 
   expect steadiest.size >= 3
 }
+
+// The replay calls a detail readable when it's thrown by less than about 4 pixels.
+test "every fragment gets a lull before the fourth taxi" (seed: u16) {
+  water = water_from(seed)
+  readings = List.filled_by(48, step => patches(water, F64(step) * 0.25))
+  expect every patch in 0..40 { readings.any(unrests => unrests[patch] < 4.0) }
+}
