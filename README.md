@@ -32,7 +32,7 @@ No lineup can exist that breaks these (`site/src/rules/lineup.stet`):
 - A tube that isn't in every choice lies wholly within what the calm puddle reflects, out to the edge of its glass.
 - All the choices have the same colors, and none has over 2% more glow than another. Glow is the tubes' length times their brightness.
 
-The dealer proposes signs, and these rules are checked on every deal. That it always finds enough signs that pass is only tested.
+The dealer proposes signs, and these rules are checked on every deal. That it always finds enough signs that pass is only tested. So is measuring a tube's glow, and finding the pixels where it's reflected.
 
 These are proved too (`traffic.stet`, `night.stet` and `replay.stet`):
 

@@ -13,13 +13,27 @@ fn play_night(tab: BrowserTab, right: Int) {
   }
 }
 
+// The lines of a picture's last five tubes, which are its details.
+fn details_in(tab: BrowserTab, picture: Str) -> List<Text?> {
+  List.filled_by(
+    5,
+    i => tab.attribute(css("{picture} .tube:nth-last-child({i + 1}) .glass"), "points"),
+  )
+}
+
 test "a night ends with its score, and how each sign went" {
   set_time_limit(120s)
   tab = start_night()
+  var hanging = List<List<Text?>>()
   for index, time in [1200ms, 200ms, 18200ms, 6450ms, 450ms, 3200ms] {
     watch_until(tab, time)
     tab.press("{if index == 1 { wrong_sign(index) } else { right_sign(index) }}")
+    hanging.push(details_in(tab, ".hanging"))
     tab.press("enter")
+  }
+
+  for i, details in hanging {
+    expect details_in(tab, ".recap li:nth-child({i + 1})") == details
   }
 
   expect tab.texts(css(".recap b")) == [

@@ -54,6 +54,7 @@ test "the verdict and the timeline compare that instant with the answer" {
   expect tab.attribute(css(".marker.clearest"), "style") == "left: 62.22%;"
   expect tab.attribute(css(".marker.ended"), "style") == "left: 68.39%;"
   expect tab.count(css(".marked")) == 2 and tab.count(css(".hanging .marked")) == 1
+  expect tab.attribute(css(".mistaken .marked"), "stroke") == "rgb(160 96 255)"
 }
 
 test "the replay shows the very water that the player saw" {
@@ -80,6 +81,14 @@ fn corners_lit(tab: BrowserTab, moment: Str) -> Int {
 test "the close-ups show the detail whole at its clearest, and broken at the answer" {
   tab = mistake_at(8200ms)
   expect corners_lit(tab, "clearest") == 4 and corners_lit(tab, "ended") < 3
+}
+
+test "a white ring goes round the detail" {
+  tab = mistake_at(8200ms)
+  wait(2s)
+  for x in [833.0, 957.0] {
+    expect any nudge in -2..=2 { street_color(tab, x + F64(nudge), 446).g > 200 }
+  }
 }
 
 test "scrubbing stops a rolling replay, and the next round starts afresh" {

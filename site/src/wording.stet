@@ -11,7 +11,8 @@ pub fn headline(outcome: Outcome) -> Text {
 }
 
 pub fn comparison(replay: Replay) -> Text {
-  "It was clearest at {stopwatch(replay.clearest)}, and {timing(replay.clearest, replay.outcome.answer?.at)}."
+  answered = timing(replay.clearest, replay.outcome.answer?.at)
+  "It was clearest at {stopwatch(replay.clearest)}, and {answered}."
 }
 
 fn timing(clearest: Int, answered: Int?) -> Text {

@@ -1,6 +1,6 @@
 // The row of signs that the player chooses from. No value of these types can be unfair.
 import ./puddle { Puddle }
-import ./sign { Color, Sign, Tube }
+import ./sign { Sign, Tube }
 
 // No choice is more than this many percent brighter than another.
 pub const glow_tolerance = 2
@@ -21,7 +21,9 @@ pub type Lineup { pub readonly puddle: Puddle, pub readonly choices: List<Sign> 
   // The choices have the same colors, and nearly the same glow.
   claim every a in @choices {
     every b in @choices {
-      every color: Color { a.shows(color) == b.shows(color) }
+      every tube in a.tubes {
+        any other in b.tubes { other.color == tube.color }
+      }
     }
   }
   claim every a in @choices {

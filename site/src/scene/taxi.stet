@@ -14,7 +14,10 @@ const wheelbase = 270.0
 const wheel_radius = 35.0
 
 // The outlines face right, from the place where the front wheel meets the road.
-const body = "M-358 -34L-360 -78Q-356 -94 -330 -96L-272 -100L-236 -146Q-230 -153 -216 -153L-108 -153Q-96 -153 -88 -145L-44 -100L48 -92Q72 -88 76 -70L78 -34Q78 -27 68 -27L-350 -27Z"
+const body = "M-358 -34L-360 -78Q-356 -94 -330 -96L-272 -100"
+  + "L-236 -146Q-230 -153 -216 -153L-108 -153Q-96 -153 -88 -145"
+  + "L-44 -100L48 -92Q72 -88 76 -70L78 -34Q78 -27 68 -27L-350 -27Z"
+
 const windows = "M-254 -102L-225 -141L-166 -141L-166 -102ZM-156 -102L-156 -141L-101 -141L-63 -102Z"
 const roof_light = "M-190 -153L-185 -172L-139 -172L-134 -153Z"
 

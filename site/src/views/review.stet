@@ -21,7 +21,7 @@ pub view Review(replay: Replay) {
     <Moment replay={replay} at={ended_at(replay.outcome)} label={@ending} class="ended"/>
   </section>
   <div class="dashboard replaying">
-    <button class="ghost again" aria-label="Watch again" on.click={game.rewind()}>
+    <button class="ghost" aria-label="Watch again" on.click={game.rewind()}>
       <Icon name={icons.rotate_ccw}/>
       <span class="wide-only">"Watch again"</span>
     </button>
