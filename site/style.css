@@ -106,6 +106,18 @@ h1 span {
   font-size: clamp(1.2rem, 5.4vw, 2.6rem);
 }
 
+/* The title hangs over the door, like the sign that it is. */
+@media (width >= 960px) {
+  .is-title > header {
+    display: grid;
+    grid-template-columns: 1fr auto 1fr;
+  }
+
+  .is-title h1 { grid-area: 1 / 2 }
+  .is-title > header .best { grid-area: 1 / 1; justify-self: start; text-align: left }
+  .is-title > header button { grid-area: 1 / 3; justify-self: end }
+}
+
 /* The stage */
 
 .stage {
@@ -509,7 +521,7 @@ button.secondary {
 .missed .sign { opacity: 0.35 }
 
 /* With no room beside the puddle, the verdict and the close-ups go below it. */
-@media (width < 960px) or (height < 620px) {
+@media (width < 960px) or (height < 620px) or (aspect-ratio < 5 / 4) {
   .review {
     grid-area: auto;
     gap: 8px;
