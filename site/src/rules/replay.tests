@@ -80,3 +80,8 @@ test "after a hasty answer, the replay goes on until the detail can be read" {
   expect replay.clearest > 300 and replay.percent_clear(replay.clearest) >= 75
   expect replay.clarities.size == 700
 }
+
+test "a detail that no lull reaches at the end of a rough round is still readable" {
+  replay = replay_of(deal_round(117110, 4), 0, 1799)
+  expect replay.percent_clear(replay.clearest) >= 85
+}
