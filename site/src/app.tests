@@ -86,6 +86,19 @@ test "the last taxi ends the round" {
   expect figure(tab, "score") == "0"
 }
 
+test "the prize doesn't jump back up in a round's last instant" {
+  tab = start_night()
+  watch_until(tab, 17950ms)
+  tab.set_frame_rate(250)
+  var prizes = List<Text>()
+  while not tab.is_visible("Next sign") {
+    prizes.push(figure(tab, "prize"))
+    wait(4ms)
+  }
+
+  expect Set.of(prizes) == Set.of(["286", "284", "282", "281"])
+}
+
 test "the round waits while its tab is hidden" {
   tab = start_night()
   watch_until(tab, 1200ms)

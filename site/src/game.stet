@@ -1,9 +1,10 @@
 // What's happening on the page, and the clock that drives it.
 import storage
 import ./challenge { linked_night }
+import ./rules/clock { has_run_out, tick_at }
 import ./rules/night { Answer, Night, NightNumber }
 import ./rules/replay { Replay }
-import ./rules/traffic { Tick, last_splash, seconds_of, ticks_per_second }
+import ./rules/traffic { Tick, last_splash, seconds_of }
 import ./scene/taxi { approach_seconds }
 import ./sound
 
@@ -41,10 +42,6 @@ const title_opening = 10.4
 
 // While the sign is dark, the clock goes round and round long before any taxi.
 const long_before = -60.0
-
-fn tick_at(seconds: F64) -> Tick? {
-  Tick.of((seconds * F64(ticks_per_second)).round().to_int_clamped())
-}
 
 fn any_night() -> NightNumber { 1 + Random.below(999_999) }
 
@@ -143,7 +140,7 @@ fn run_round(seconds: F64) {
   before = @clock
   @clock += seconds
   if @night.round.water.taxis.any(taxi => before < taxi.hits_at <= @clock) { sound.splash() }
-  if @clock >= seconds_of(last_splash) { settle(none) }
+  if has_run_out(@clock) { settle(none) }
 }
 
 fn roll_replay(seconds: F64) {

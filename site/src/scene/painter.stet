@@ -1,5 +1,6 @@
 // Puts the picture together for any instant of a round.
 import browser
+import ../rules/clock { is_lit }
 import ../rules/night { Round }
 import ../rules/puddle { Puddle, pool_height, pool_width }
 import ../rules/sign { Sign }
@@ -46,9 +47,6 @@ pub fn Painter.new(scene: Scene) -> Painter {
     lit_street,
   }
 }
-
-// The first taxi hits at 0 seconds, and the sign is dark until then.
-fn is_lit(seconds: F64) -> Bool { seconds >= 0.0 }
 
 pub fn Painter.draw(self, pen: Pen, seconds: F64) {
   pen.draw_image(if is_lit(seconds) { @lit_street.canvas } else { @dark_street.canvas }, 0, 0)
