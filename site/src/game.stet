@@ -2,7 +2,7 @@
 import storage
 import ./challenge { linked_night }
 import ./rules/clock { has_run_out, tick_at }
-import ./rules/night { Answer, Night, NightNumber }
+import ./rules/night { Answer, Night, NightNumber, last_night }
 import ./rules/replay { Replay }
 import ./rules/traffic { Tick, last_splash, seconds_of }
 import ./scene/taxi { approach_seconds }
@@ -43,7 +43,7 @@ const title_opening = 10.4
 // While the sign is dark, the clock goes round and round long before any taxi.
 const long_before = -60.0
 
-fn any_night() -> NightNumber { 1 + Random.below(999_999) }
+fn any_night() -> NightNumber { 1 + Random.below(last_night) }
 
 pub fn study() {
   @phase = :studying

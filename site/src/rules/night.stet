@@ -6,7 +6,8 @@ import ../water/ripples { Water, stir }
 import ./lineup { Puzzle }
 import ./traffic { Tick, prize, top_prize }
 
-pub type NightNumber = Int where 1 <= it <= 999_999
+pub const last_night = 999_999
+pub type NightNumber = Int where 1 <= it <= last_night
 
 // `varied` is how many details may differ among the choices, and `strength` is the water's.
 data Level { choices: Int, varied: Int, strength: F64 } where choices >= 4

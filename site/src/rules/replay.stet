@@ -77,6 +77,12 @@ fn position_of_peak(values: [Int]) -> Int {
   best
 }
 
+// How clearly the water shows a tube at one instant.
+pub fn clarity_at(tube: Tube, water: Water, tick: Tick) -> Int {
+  clarity(water.at(seconds_of(tick)), probes_along(tube))
+}
+
+// The same for every tick, with the probes placed just once.
 fn clarities_of(tube: Tube, water: Water) -> List<Int> {
   probes = probes_along(tube)
   List.filled_by(last_splash, tick => clarity(water.at(seconds_of(tick)), probes))

@@ -82,6 +82,10 @@ test "after a hasty answer, the replay goes on until the detail can be read" {
 }
 
 test "a detail that no lull reaches at the end of a rough round is still readable" {
-  replay = replay_of(deal_round(117110, 4), 0, 1799)
-  expect replay.percent_clear(replay.clearest) >= 85
+  (number, index) = each((117110, 4), (152030, 5), (411066, 5), (995920, 5))
+  round = deal_round(number, index)
+  for choice in 0..round.puzzle.lineup.choices.size {
+    replay = replay_of(round, choice, 1799)
+    expect replay.percent_clear(replay.clearest) >= 85
+  }
 }

@@ -120,7 +120,7 @@ pub fn Surface.shift(self, x: F64, y: F64) -> Shift {
 
   // The last of the chop dies away quickly, so that even what no lull reaches can be read in the
   // end.
-  dying = min(0.4 + 2.4 * roughness, 1.0)
+  dying = (5.0 * roughness - 0.25).clamp(0.25, 1.0)
   throw = @water.strength * roughness * dying * max(@exposure(x, y, roughness), surge)
   Shift { x: slope.x * throw, y: slope.y * throw * 0.8 }
 }
