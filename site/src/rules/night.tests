@@ -17,6 +17,31 @@ test "a night's number decides its rounds" {
   expect deal_round(7, 2) != deal_round(8, 2)
 }
 
+// A number that changes with a round's signs, puddle, answer or ripples.
+fn fingerprint(round: Round) -> u32 {
+  lineup = round.puzzle.lineup
+  shift = round.water.at(17.9).shift(400, 250)
+  points = lineup.choices.flat_map(sign => sign.tubes.flat_map(tube => tube.points))
+  numbers = points.flat_map(point => [Int(point.x), Int(point.y)])
+    + lineup.puddle.columns.flat_map(span => [span.top, span.bottom])
+    + [round.puzzle.answer, (1000.0 * shift.x).to_int_clamped()]
+  var hash: u32 = 0
+  for number in numbers { hash = hash *% 31 +% u32.wrap(number) }
+  hash
+}
+
+// If this fails, the links that people have sent no longer give the nights that they played. If you
+// mean that, run slow/every_night.stet again before you change these numbers.
+test "the nights are still those that old links name, and that were all tried" {
+  // Between them, these have every design and every level.
+  rounds = [(1, 0), (77, 1), (3, 1), (4, 2), (2, 3), (5, 3), (1, 4), (5, 5)].map(
+    ((number, index)) => deal_round(number, index)
+  )
+  expect Set.of(rounds.map(round => round.design.name)).size == designs.size
+  expect rounds.map(fingerprint)
+    == [3408406505, 285056553, 1932551577, 2556953984, 2818028944, 57541581, 2666189490, 671969290]
+}
+
 test "the score adds up the right answers, and nothing for a wrong or a missing one" {
   var night = Night(1)
   expect night.settle(right_answer(night, 100))

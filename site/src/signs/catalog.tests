@@ -1,4 +1,7 @@
 import random
+import ../rules/lineup { Lineup }
+import ../rules/puddle { Puddle, Span, pool_height, pool_width, pour }
+import ../rules/sign { Sign }
 
 fn versions_of(design: Design) -> List<Tube> {
   design.details.flat_map(detail => detail.versions.map(version => version.tube))
@@ -21,6 +24,42 @@ test "every design can be dealt, from the smallest lineup to the largest" (seed:
   design = designs[seed % 8]
   expect design.deal(4, 2, edit rng).lineup.choices.size == 4
   expect design.deal(6, 4, edit rng).lineup.choices.size == 6
+}
+
+fn every_sign_of(design: Design) -> List<Sign> {
+  var signs: List<Sign> = [Sign { tubes: design.fixed }]
+  for detail in design.details {
+    signs = signs.flat_map(sign => {
+      detail.versions.map(version => Sign { tubes: sign.tubes + [version.tube] })
+    })
+  }
+
+  signs
+}
+
+// Dealing can run out only if signs are refused, or if a hundred puddles in a row are too small.
+// This test rules out the first, and the next makes the second all but impossible.
+test "where the water covers them, all of a design's signs are fair beside each other" {
+  set_time_limit(120s)
+  design = designs[each(0..designs.size)]
+  flooded = Puddle { columns: List.filled(pool_width, Span { top: 0, bottom: pool_height }) }
+  var lineup = Lineup(flooded)
+  for sign in every_sign_of(design) { expect lineup.admit(sign) }
+  expect lineup.choices.size >= 6
+}
+
+// Three details give eight signs, and no lineup has more than six.
+test "nearly every puddle reflects three details of each design, in all their versions" {
+  var rng = random.new(1)
+  puddles = List.filled_by(200, _ => pour(edit rng))
+  for design in designs {
+    roomy = puddles.count(puddle => {
+      design.details.count(detail => detail.versions.all(version => puddle.reflects(version.tube)))
+        >= 3
+    })
+
+    expect roomy >= 190
+  }
 }
 
 test "the answer is as likely to be in one place as another" {
