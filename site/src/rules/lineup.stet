@@ -27,7 +27,7 @@ pub type Lineup { pub readonly puddle: Puddle, pub readonly choices: List<Sign> 
     }
   }
   claim every a in @choices {
-    every b in @choices { 100 * a.glow() <= (100 + glow_tolerance) * b.glow() }
+    every b in @choices { 100 * a.glow() <= 102 * b.glow() }
   }
 
 pub fn Lineup.new(take puddle: Puddle) -> Lineup { Lineup { puddle, choices: [] } }
@@ -37,6 +37,11 @@ pub fn Lineup.admit(edit self, sign: Sign) -> Bool {
   claim @choices == if result { old @choices + [sign] } else { old @choices }
   claim @puddle == old @puddle
 
+  // A fair sign is never refused.
+  claim result == every choice in old @choices {
+    may_stand_beside(sign, choice, @puddle) and may_stand_beside(choice, sign, @puddle)
+  }
+
   for choice in @choices {
     if not is_fair_beside(sign, choice, @puddle) { return false }
     if not is_fair_beside(choice, sign, @puddle) { return false }
@@ -44,6 +49,16 @@ pub fn Lineup.admit(edit self, sign: Sign) -> Bool {
 
   @choices.push(sign)
   true
+}
+
+spec fn may_stand_beside(sign: Sign, other: Sign, puddle: Puddle) -> Bool {
+  differs = any tube in sign.tubes { not other.tubes.has(tube) }
+  is_seen = every tube in sign.tubes { other.tubes.has(tube) or puddle.reflects(tube) }
+  shares_colors = every tube in sign.tubes {
+    any theirs in other.tubes { theirs.color == tube.color }
+  }
+
+  differs and is_seen and shares_colors and 100 * sign.glow() <= 102 * other.glow()
 }
 
 fn is_fair_beside(sign: Sign, other: Sign, puddle: Puddle) -> Bool {

@@ -8,17 +8,26 @@ pub const pool_width = 960
 pub const pool_height = 400
 
 // The rows of one column that are under water. The bottom one isn't included.
-pub data Span { top: Int, bottom: Int }
+pub data Span { top: Int, bottom: Int } where 0 <= top and bottom <= pool_height
 
 pub data Puddle { columns: List<Span> } where columns.size == pool_width
 
 pub fn Puddle.is_wet(self, x: Int, y: Int) -> Bool {
+  // No water lies outside the pool, which is all that gets painted.
+  claim if result { 0 <= x < pool_width and 0 <= y < pool_height }
+
   0 <= x < pool_width and @columns[x].top <= y < @columns[x].bottom
 }
 
 // Calm water shows a point of the sign at this pixel. Up and down swap, but left and right don't.
 pub fn column_of(point: Point) -> Int { pool_width / 2 + Int(point.x).floor_div(tenths) }
 pub fn row_of(point: Point) -> Int { pool_height / 2 - Int(point.y).floor_div(tenths) }
+
+// The sign's middle is at the pool's, and the reflection is as large as the sign.
+pub proof fn the_reflection_is_upside_down(point: Point) {
+  claim 0 <= Int(point.x) - 10 * (column_of(point) - 480) < 10
+  claim 0 <= Int(point.y) - 10 * (200 - row_of(point)) < 10
+}
 
 // Every pixel of the box round a straight piece of tube is under water, out to the glass's edge.
 pub spec fn is_under_water(puddle: Puddle, a: Point, b: Point) -> Bool {

@@ -22,6 +22,11 @@ pub fn Color.brightness(self) -> Int { (21 * Int(@r) + 72 * Int(@g) + 7 * Int(@b
 pub data Point { x: i16, y: i16 }
 
 fn Point.distance_to(self, other: Point) -> Int {
+  // It's Pythagoras's distance, rounded down.
+  spec squared =
+    (Int(other.x) - @x) * (Int(other.x) - @x) + (Int(other.y) - @y) * (Int(other.y) - @y)
+  claim result >= 0 and result * result <= squared < (result + 1) * (result + 1)
+
   across = Int(other.x) - @x
   down = Int(other.y) - @y
   (across * across + down * down).isqrt()
@@ -33,6 +38,9 @@ pub data Tube { color: Color, points: List<Point> } where points.size >= 2
 // The light that a tube gives off is its length times the brightness of its color.
 pub fn Tube.glow(self) -> Int {
   claim result >= 0
+  claim result
+    == @color.brightness()
+      * range_list(1, @points.size).sum(i => @points[i - 1].distance_to(@points[i]))
 
   var length = 0
   for i in 1..@points.size { length += @points[i - 1].distance_to(@points[i]) }
@@ -45,6 +53,13 @@ pub fn Sign.glow(self) -> Int {
   claim result >= 0
 
   @tubes.sum(tube => tube.glow())
+}
+
+// No tube is left out of the glow, whatever its color.
+pub proof fn every_tube_counts(sign: Sign, tube: Tube, larger: Sign) {
+  require larger.tubes == sign.tubes + [tube]
+  claim tube.color.brightness() >= 100
+  claim larger.glow() == sign.glow() + tube.glow()
 }
 
 pub fn Sign.shows(self, color: Color) -> Bool { @tubes.any(tube => tube.color == color) }

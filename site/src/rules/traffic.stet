@@ -76,3 +76,23 @@ pub proof fn rougher_water_pays_more(sooner: Tick, later: Tick) {
   require every earlier in 0..=sooner { roughness(later) + 5 <= roughness(earlier) }
   claim prize(later) < prize(sooner)
 }
+
+// The two above would hold of water that never settled, and a prize that never fell.
+pub proof fn the_water_settles_until_the_next_taxi(now: Tick, next: Tick) {
+  require next == now + 1
+  claim if splashes.has(next) {
+    roughness(next) == roughest
+  } else {
+    roughness(next) < roughness(now)
+  }
+}
+
+pub proof fn a_fresh_taxi_holds_the_prize(now: Tick, next: Tick) {
+  require next == now + 1 and splashes.has(next)
+  claim prize(next) == prize(now)
+}
+
+pub proof fn the_prize_runs_from_1000_to_281(now: Tick) {
+  claim 281 <= prize(now) <= 1000
+  claim (prize(now) == 1000) == (now == 0) and prize(last_splash - 1) == 281
+}
