@@ -28,6 +28,8 @@ pub data Round { design: Design, puzzle: Puzzle, water: Water }
   where puzzle.lineup.choices.size >= 4
 
 pub fn deal_round(night: NightNumber, index: RoundIndex) -> Round {
+  claim result.puzzle.lineup.choices.size == [4, 4, 5, 5, 6, 6][index]
+
   var street = random.new(night), rng = random.stream(night, index)
   design = street.sample(designs, rounds_in_a_night)[index]
   level = levels[index]
@@ -43,6 +45,10 @@ pub data Outcome { round: Round, answer: Answer? }
   where answer is not some(given) or 0 <= given.choice < round.puzzle.lineup.choices.size
 
 pub fn Outcome.is_right(self) -> Bool {
+  claim result
+    == (@answer is some(given)
+      and @round.puzzle.lineup.choices[given.choice] == @round.puzzle.hanging())
+
   answer = @answer else return false
   @round.puzzle.is_right(answer.choice)
 }
@@ -67,20 +73,39 @@ pub type Night {
 }
   // No round is skipped, and none is scored twice.
   claim @index <= @outcomes.size <= @index + 1
+  // The round in play, and each one that was scored, is the one that the night's number names.
+  claim identical(@round, deal_round(@number, @index))
+  claim every i, outcome in @outcomes { identical(outcome.round, deal_round(@number, i)) }
+  // Nothing takes back or changes an answer, including a method that's added later.
+  claim every method {
+    @number == old @number
+      and @outcomes.size >= old @outcomes.size
+      and every i, outcome in old @outcomes { identical(@outcomes[i], outcome) }
+  }
 
 pub fn Night.new(number: NightNumber) -> Night {
+  claim result.number == number and result.index == 0 and result.outcomes.is_empty()
+
   Night { number, index: 0, round: deal_round(number, 0), outcomes: [] }
 }
 
 pub fn Night.is_settled(self) -> Bool { @outcomes.size > @index }
 pub fn Night.is_over(self) -> Bool { @outcomes.size == rounds_in_a_night }
-pub fn Night.score(self) -> Int { @outcomes.sum(outcome => outcome.points()) }
+
+pub fn Night.score(self) -> Int {
+  // A challenge link refuses any score outside this range.
+  claim 0 <= result <= 6000
+  claim (result == 0) == not @outcomes.any(outcome => outcome.is_right())
+
+  @outcomes.sum(outcome => outcome.points())
+}
 
 // Ends the round. Only the first answer counts, and it has to name one of the choices.
 pub fn Night.settle(edit self, answer: Answer?) -> Bool {
   spec is_a_choice =
     answer is not some(given) or 0 <= given.choice < old @round.puzzle.lineup.choices.size
-  claim result == (is_a_choice and not old @is_settled())
+  claim result == (is_a_choice and old @outcomes.size == old @index)
+  claim @index == old @index
   claim if not result { identical(self, old self) }
   claim if result {
     @is_settled() and identical(@outcomes, old @outcomes + [Outcome { round: old @round, answer }])
@@ -98,6 +123,7 @@ pub fn Night.settle(edit self, answer: Answer?) -> Bool {
 // Deals the next round, if this one has ended and isn't the last.
 pub fn Night.move_on(edit self) {
   claim identical(@outcomes, old @outcomes)
+  claim @index == min(@outcomes.size, 5)
 
   if not @is_settled() or @is_over() { return }
   @round = deal_round(@number, @index + 1)

@@ -4,7 +4,7 @@ import ./lineup { Puzzle }
 import ./night { Outcome }
 import ./puddle { column_of, row_of }
 import ./sign { Point, Tube }
-import ./traffic { Tick, last_splash, next_splash, seconds_of }
+import ./traffic { Tick, last_splash, next_splash, seconds_of, splashes }
 
 pub type Replay {
   pub readonly outcome: Outcome,
@@ -17,11 +17,16 @@ pub type Replay {
 }
   claim @clearest < @clarities.size and ended_at(@outcome) < @clarities.size <= last_splash
   claim every clarity in @clarities { clarity <= @clarities[@clearest] }
+  // The clarities are those of this detail, in the water that the player saw.
+  claim every tick, clarity in @clarities {
+    clarity == clarity_at(@detail, @outcome.round.water, tick)
+  }
   // It never freezes on a blur if the detail would have been readable later in the round.
-  claim @clarities[@clearest] >= readable or @clarities.size == last_splash
+  claim @clarities[@clearest] >= 7_500 or @clarities.size == last_splash
 
 pub fn Replay.new(outcome: Outcome) -> Replay {
   spec puzzle = outcome.round.puzzle
+  claim identical(result.outcome, outcome)
   claim 0 <= result.rival < puzzle.lineup.choices.size
   claim puzzle.hanging().tubes.has(result.detail) and puzzle.lineup.puddle.reflects(result.detail)
   claim not puzzle.lineup.choices[result.rival].tubes.has(result.detail)
@@ -29,6 +34,20 @@ pub fn Replay.new(outcome: Outcome) -> Replay {
   // A player who was wrong is shown a tube that would have put them right.
   claim if outcome.answer is some(given) and given.choice != puzzle.answer {
     result.rival == given.choice
+  } else {
+    // Anyone else is shown one that the most similar choice lacks.
+    every choice in 0..puzzle.lineup.choices.size {
+      choice == puzzle.answer or lacks(puzzle, result.rival) <= lacks(puzzle, choice)
+    }
+  }
+
+  // It ends as a taxi hits: the first by which the player had answered and could have read it.
+  spec end = result.clarities.size
+  claim end == last_splash or splashes.has(end)
+  claim every splash in splashes {
+    if ended_at(outcome) < splash < end {
+      every tick in 0..splash { result.clarities[tick] < 7_500 }
+    }
   }
 
   rival = rival_in(outcome)
@@ -42,6 +61,13 @@ pub fn Replay.new(outcome: Outcome) -> Replay {
   Replay { outcome, rival, detail, clarities, clearest: position_of_peak(clarities) }
 }
 
+// How many of the hanging sign's tubes a choice lacks.
+spec fn lacks(puzzle: Puzzle, choice: Int) -> Int {
+  require 0 <= choice < puzzle.lineup.choices.size
+
+  puzzle.hanging().tubes.count(tube => not puzzle.lineup.choices[choice].tubes.has(tube))
+}
+
 // When the player answered, or the last tick if they never did.
 pub fn ended_at(outcome: Outcome) -> Tick { outcome.answer?.at else (last_splash - 1) }
 
@@ -52,6 +78,11 @@ fn rival_in(outcome: Outcome) -> Int {
 
   var nearest = if puzzle.answer == 0 { 1 } else { 0 }
   for choice in 0..puzzle.lineup.choices.size {
+    invariant 0 <= nearest < puzzle.lineup.choices.size and nearest != puzzle.answer
+    invariant every seen in 0..choice {
+      seen == puzzle.answer or lacks(puzzle, nearest) <= lacks(puzzle, seen)
+    }
+
     if choice != puzzle.answer and differences(puzzle, choice) < differences(puzzle, nearest) {
       nearest = choice
     }
@@ -61,6 +92,9 @@ fn rival_in(outcome: Outcome) -> Int {
 }
 
 fn differences(puzzle: Puzzle, choice: Int) -> Int {
+  proved require 0 <= choice < puzzle.lineup.choices.size
+  claim result == lacks(puzzle, choice)
+
   puzzle.hanging().tubes_not_in(puzzle.lineup.choices[choice]).size
 }
 
