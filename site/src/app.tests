@@ -1,6 +1,6 @@
 import test_tabs { BrowserTab, css, wait }
 import ./player {
-  figure, open_game, peak, right_sign, start_night, street_color, watch_until, wrong_sign,
+  figure, open_game, right_sign, start_night, street_color, watch_until, wrong_sign,
 }
 
 with test_tabs
@@ -107,32 +107,6 @@ test "the round waits while its tab is hidden" {
   tab.show()
   wait(250ms)
   expect figure(tab, "prize") == "826"
-}
-
-// How brightly the puddle shines where a choice's last five tubes, its details, would be reflected.
-fn likeness(tab: BrowserTab, sign: Int) -> Int {
-  var total = 0
-  for tube in 1..=5 {
-    line = css(".choice:nth-child({sign}) .tube:nth-last-child({tube}) .glass")
-    points = (tab.attribute(line, "points") else "").words().list()
-    for step in 0..8 {
-      (x, some(y)) = points[step * points.size / 8].cut(',') else panic("a point is a pair")
-      across = (x.to_float() else panic("x is a number")) / 10.0
-      down = (y.to_float() else panic("y is a number")) / 10.0
-      total += peak(street_color(tab, 720.0 + across, 360.0 - down))
-    }
-  }
-
-  total
-}
-
-test "someone who goes only by what's drawn can pick the right sign once the water is calm" {
-  set_time_limit(120s)
-  tab = start_night()
-  watch_until(tab, 16700ms)
-  best = [1, 2, 3, 4].max_by(sign => likeness(tab, sign)) else panic("there are four")
-  tab.click("Sign {best}")
-  expect figure(tab, "score") == "401"
 }
 
 test "sound can be turned off, and stays off" {

@@ -1,7 +1,7 @@
 // What's happening on the page, and the clock that drives it.
 import storage
 import ./challenge { linked_night }
-import ./rules/clock { has_run_out, tick_at }
+import ./rules/clock { has_run_out, is_lit, tick_at }
 import ./rules/night { Answer, Night, NightNumber, last_night }
 import ./rules/replay { Replay }
 import ./rules/traffic { Tick, last_splash, seconds_of }
@@ -32,6 +32,11 @@ pub live replay: Replay? = if @phase == :reviewing {
 // Where the replay has stopped. It's none while the replay is rolling.
 pub var frozen_at: Tick? = none
 pub live shown_tick: Tick = tick_at(@clock) else 0
+
+// A round's sign is dark until it's being timed, and its answer is shown only once it's been
+// scored.
+tested claim if @phase == :studying { not is_lit(@clock) }
+tested claim @night.is_settled() == (@phase is :reviewing | :finished)
 
 // The replay shows this many seconds before it freezes, in slow motion.
 const run_up = 1.2

@@ -62,6 +62,13 @@ test "nearly every puddle reflects three details of each design, in all their ve
   }
 }
 
+// The light that spills on the street is the color of the hanging sign's first tube.
+test "all the choices begin with the same tube" (seed: u32) {
+  var rng = random.new(seed)
+  choices = designs[seed % 8].deal(6, 4, edit rng).lineup.choices
+  expect choices.all(sign => sign.tubes[0] == choices[0].tubes[0])
+}
+
 test "the answer is as likely to be in one place as another" {
   var rng = random.new(1), counts = [0; 4]
   for _ in 0..400 { counts[designs[0].deal(4, 2, edit rng).answer] += 1 }

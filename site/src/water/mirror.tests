@@ -21,6 +21,12 @@ test "calm water shows a tube upside down, and only while the sign is lit" {
   expect pixel(paint(mirror, 1, false), 600, 260)[1] < 40
 }
 
+test "while the sign is dark, the water says nothing about it" {
+  other = Sign { tubes: [bar(-100, 20, color: :red)] }
+  expect paint(mirror_of(upper_right, square_puddle(), 20), -1, false)
+    == paint(mirror_of(other, square_puddle(), 20), -1, false)
+}
+
 test "water is opaque right up to the shore, and dry road is left clear" {
   bytes = paint(mirror_of(upper_right, square_puddle(), 0), 1, true)
   expect [pixel(bytes, 280, 150)[3], pixel(bytes, 679, 299)[3]] == [255, 255]

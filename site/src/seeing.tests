@@ -1,0 +1,89 @@
+// What the canvas shows a player, set against the choices that they're offered.
+import test_tabs { BrowserTab, css, wait }
+import ./player { figure, open_game, peak, start_night, street_color, watch_until }
+
+with test_tabs
+
+// How brightly the puddle shines at 40 places where a choice's last five tubes, its details, would
+// be reflected.
+fn lights_of(tab: BrowserTab, sign: Int) -> List<Int> {
+  var lights = List<Int>()
+  for tube in 1..=5 {
+    line = css(".choice:nth-child({sign}) .tube:nth-last-child({tube}) .glass")
+    points = (tab.attribute(line, "points") else "").words().list()
+    for step in 0..8 {
+      (x, some(y)) = points[step * points.size / 8].cut(',') else panic("a point is a pair")
+      across = (x.to_float() else panic("x is a number")) / 10.0
+      down = (y.to_float() else panic("y is a number")) / 10.0
+      lights.push(peak(street_color(tab, 720.0 + across, 360.0 - down)))
+    }
+  }
+
+  lights
+}
+
+test "someone who goes only by what's drawn can pick the right sign once the water is calm" {
+  set_time_limit(120s)
+  tab = start_night()
+  watch_until(tab, 16700ms)
+  best = [1, 2, 3, 4].max_by(sign => lights_of(tab, sign).sum()) else panic("there are four")
+  tab.click("Sign {best}")
+  expect figure(tab, "score") == "401"
+}
+
+// Waits for the calmest water, and clicks the one choice whose details are all alight in it.
+fn answer_by_sight(tab: BrowserTab) {
+  tab.set_frame_rate(2)
+  watch_until(tab, 17700ms)
+  tab.set_frame_rate(4)
+  wait(250ms)
+  signs = List.filled_by(tab.count(css(".choice")), i => i + 1)
+  reflected = signs.filter(sign => lights_of(tab, sign).all(light => light > 180))
+  expect reflected.size == 1
+  tab.click("Sign {reflected[0]}")
+  expect tab.texts(css(".verdict h2")) == ["You read it! +286"]
+}
+
+test "in every round, and on into the next night, just one choice is the sign in the puddle" {
+  set_time_limit(300s)
+  tab = open_game("/?night=77")
+  tab.click("Start the night")
+  for index in 0..6 {
+    answer_by_sight(tab)
+    tab.click(if index < 5 { "Next sign" } else { "Finish" })
+  }
+
+  tab.click("Play another night")
+  answer_by_sight(tab)
+}
+
+// A lit tube is near 255 in some channel. A taxi's headlights are far dimmer on the water.
+fn is_sign_alight(tab: BrowserTab) -> Bool { lights_of(tab, 1).any(light => light > 120) }
+
+test "the sign is dark however long you study, and until the first taxi hits the water" {
+  set_time_limit(300s)
+  tab = start_night()
+  tab.set_frame_rate(2)
+
+  // The clock takes about a minute to come round again.
+  for _ in 0..13 {
+    expect not is_sign_alight(tab)
+    wait(5s)
+  }
+
+  tab.set_frame_rate(4)
+  for _ in 0..2 {
+    expect not is_sign_alight(tab)
+    tab.click("Hail a taxi")
+    for _ in 0..5 {
+      wait(250ms)
+      expect not is_sign_alight(tab) and tab.is_disabled("Sign 1")
+    }
+
+    wait(250ms)
+    expect is_sign_alight(tab) and tab.is_enabled("Sign 1")
+    expect tab.count(css(".hanging, .mistaken, .passed-over, .marked, .tag")) == 0
+    tab.click("Sign 1")
+    tab.click("Next sign")
+  }
+}
