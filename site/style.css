@@ -344,7 +344,7 @@ h1 span {
   justify-self: center;
   align-items: center;
   width: 100%;
-  max-width: 72rem;
+  max-width: 74rem;
   padding: 10px 20px 0;
 }
 

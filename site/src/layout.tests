@@ -1,0 +1,118 @@
+// Where the puddle and the choices fall on the screen, in windows of every shape.
+import test_tabs { BoundingBox, BrowserTab, css }
+import ./player { open_game, watch_until }
+import ./rules/night { deal_round }
+import ./rules/sign { Sign }
+
+with test_tabs
+
+// Phones either way up, tablets, desktops, and windows on both sides of each of the styles' limits.
+const windows = [
+  (320, 568), (390, 800), (280, 1000), (667, 375), (844, 390), (719, 480), (720, 479), (768, 1024),
+  (959, 620), (960, 620), (960, 768), (1300, 1040), (1280, 720), (2560, 1440),
+]
+
+fn is_inside(box: BoundingBox, outer: BoundingBox) -> Bool {
+  outer.x <= box.x
+    and box.x + box.width <= outer.x + outer.width
+    and outer.y <= box.y
+    and box.y + box.height <= outer.y + outer.height
+}
+
+// Where any sign's reflection falls. It's 580 by 330 and its glass is 6 thick, in a picture that's
+// 560 high. That picture is scaled to cover the canvas's box, and cropped about its middle.
+fn reflection_in(street: BoundingBox) -> BoundingBox {
+  scale = max(street.width / 1440.0, street.height / 560.0)
+  (x, y) = (street.x + street.width / 2.0, street.y + street.height / 2.0 + 80.0 * scale)
+  BoundingBox {
+    x: x - 293.0 * scale,
+    y: y - 168.0 * scale,
+    width: 586.0 * scale,
+    height: 336.0 * scale,
+  }
+}
+
+// The canvas fades out over the last 4% on each side.
+fn unfaded(street: BoundingBox) -> BoundingBox {
+  BoundingBox { ..street, x: street.x + 0.04 * street.width, width: 0.92 * street.width }
+}
+
+fn windows_that_hide_some_reflection(tab: BrowserTab) -> List<(Int, Int)> {
+  windows.filter(((width, height)) => {
+    tab.resize(width, height)
+    street = tab.bounding_box(css(".street"))
+    reflection = reflection_in(street)
+    window = BoundingBox { x: 0, y: 0, width: F64(width), height: F64(height) }
+    others = tab.bounding_boxes(css("header, .dashboard, .choice, .verdict, .moment"))
+    not is_inside(reflection, unfaded(street))
+      or not is_inside(reflection, window)
+      or others.any(box => box.overlaps(reflection))
+  })
+}
+
+test "no window crops or covers any of the reflection, in a round or in its replay" {
+  set_time_limit(300s)
+  tab = open_game("/?night=77")
+  tab.click("Start the night")
+  for index in 0..5 {
+    // These rounds have four, five and six choices.
+    is_measured = index % 2 == 0
+    watch_until(tab, 200ms)
+    if is_measured { expect windows_that_hide_some_reflection(tab) == [] }
+    tab.press("1")
+    if is_measured { expect windows_that_hide_some_reflection(tab) == [] }
+    tab.press("enter")
+  }
+}
+
+// Each tube has to be where it would be if the sign were upright, unstretched and wholly in view.
+fn expect_picture_of(tab: BrowserTab, picture: Str, sign: Sign) {
+  frame = tab.bounding_box(css("{picture} .sign"))
+  scale = frame.width / 6100.0
+  boxes = tab.bounding_boxes(css("{picture} .glass"))
+  expect boxes.size == sign.tubes.size and frame.width >= 75.0
+  for i, tube in sign.tubes {
+    xs = tube.points.map(point => Int(point.x)).sorted()
+    ys = tube.points.map(point => Int(point.y)).sorted()
+    box = boxes[i]
+    (left, top) = (box.x - frame.x - frame.width / 2.0, box.y - frame.y - frame.height / 2.0)
+    edges = [
+      (left, xs[0]),
+      (left + box.width, xs[xs.size - 1]),
+      (top, ys[0]),
+      (top + box.height, ys[ys.size - 1]),
+    ]
+    expect edges.all(((seen, dealt)) => (seen - scale * F64(dealt)).abs() < 0.5)
+    expect is_inside(box, frame)
+  }
+}
+
+test "every choice is drawn as it was dealt, the right way round and at one size" {
+  set_time_limit(300s)
+  tab = open_game("/?night=77")
+  tab.click("Start the night")
+  for index in 0..6 {
+    for (width, height) in windows {
+      tab.resize(width, height)
+      for i, sign in deal_round(77, index).puzzle.lineup.choices {
+        expect_picture_of(tab, ".choice:nth-child({i + 1})", sign)
+      }
+
+      frames = tab.bounding_boxes(css(".choice .sign"))
+      expect frames.all(frame => (frame.width - frames[0].width).abs() < 0.5)
+      expect frames.all(frame => frames.count(other => other.overlaps(frame)) == 1)
+    }
+
+    watch_until(tab, 200ms)
+    tab.press("1")
+    tab.press("enter")
+  }
+
+  for index in 0..6 {
+    expect_picture_of(
+      tab,
+      ".recap li:nth-child({index + 1})",
+      deal_round(77, index).puzzle.hanging(),
+    )
+  }
+}
