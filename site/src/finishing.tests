@@ -62,6 +62,29 @@ test "the best score outlasts a reload, and a worse night" {
   expect tab.texts(css(".tally")) == ["You read 1 of 6 signs. Your best is 1,952."]
 }
 
+test "a worse night in a second tab doesn't replace the best score" {
+  set_time_limit(120s)
+  (first, second) = (start_night(), start_night())
+  for index in 0..6 {
+    first.click("Hail a taxi")
+    watch_until(second, 200ms)
+    first.press("{right_sign(index)}")
+    second.press("{if index == 0 { right_sign(index) } else { wrong_sign(index) }}")
+    for tab in [first, second] { tab.press("enter") }
+  }
+
+  expect second.texts(css(".tally")) == ["You read 1 of 6 signs. Your best is 5,856."]
+  expect first.stored(:local, "best-score") == "5856"
+}
+
+test "a night can be finished when there's no room to save its score" {
+  set_time_limit(120s)
+  tab = start_night()
+  tab.set_storage_full(true)
+  play_night(tab, 2)
+  expect tab.texts(css(".total")) == ["1,952"]
+}
+
 test "a challenge carries the night and the score, there and back" {
   set_time_limit(120s)
   tab = open_game("/?night=1&beat=2500")
@@ -72,6 +95,17 @@ test "a challenge carries the night and the score, there and back" {
   tab.click("Challenge a friend")
   expect (tab.copied() else "").ends_with("/?night=1&beat=2928")
   expect tab.has_text(css(".summary"), "Link copied.")
+}
+
+test "the friend's score counts only on the night that they sent" {
+  set_time_limit(120s)
+  tab = open_game("/?night=1&beat=0")
+  tab.click("Start the night")
+  play_night(tab, 0)
+  expect tab.texts(css(".rivalry")) == ["You tied with your friend."]
+  tab.click("Play another night")
+  play_night(tab, 0)
+  expect tab.is_visible("Play another night") and tab.count(css(".rivalry")) == 0
 }
 
 test "a damaged link still gives a game, with nobody to beat" {

@@ -1,7 +1,9 @@
 // The replay, as a player meets it. In night 1 the first sign is number 3, and number 2 has a crown
 // in place of its diamond.
 import test_tabs { BrowserTab, css, wait }
-import ./player { peak, start_night, street_color, watch_until }
+import ./player { peak, right_sign, start_night, street_color, watch_until }
+import ./rules/night { Answer, Outcome, deal_round }
+import ./rules/replay { Replay }
 
 with test_tabs
 
@@ -102,6 +104,22 @@ test "scrubbing stops a rolling replay, and the next round starts afresh" {
   start = tab.value("Replay time")
   wait(250ms)
   expect tab.value("Replay time") != start
+}
+
+test "a later round's replay is of that round, and freezes with its detail alight" {
+  tab = mistake_at(200ms)
+  tab.click("Next sign")
+  watch_until(tab, 6450ms)
+  tab.click("Sign {right_sign(1)}")
+  wait(2s)
+  answer = Answer { choice: right_sign(1) - 1, at: 645 }
+  expected = Replay(Outcome { round: deal_round(1, 1), answer })
+  expect tab.texts(css(".verdict h2, .verdict b")) == ["You read it! +586", expected.detail_name()]
+  expect tab.value("Replay time") == "{expected.clearest}"
+  for point in expected.detail.points {
+    (x, y) = (720.0 + F64(point.x) / 10.0, 360.0 - F64(point.y) / 10.0)
+    expect peak(street_color(tab, x, y)) > 200
+  }
 }
 
 test "a round that runs out has a replay of all of it" {

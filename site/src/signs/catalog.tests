@@ -2,6 +2,7 @@ import random
 import ../rules/lineup { Lineup }
 import ../rules/puddle { Puddle, Span, pool_height, pool_width, pour }
 import ../rules/sign { Sign }
+import ../water/neon { Light }
 
 fn versions_of(design: Design) -> List<Tube> {
   design.details.flat_map(detail => detail.versions.map(version => version.tube))
@@ -114,4 +115,17 @@ test "each version of a detail strays 10 pixels from all that a rival sign could
   }
 
   expect lookalikes == []
+}
+
+fn total_light(pixels: [Light]) -> Int {
+  pixels.sum(pixel => 21 * Int(pixel & 255) + 72 * Int((pixel >> 8) & 255) + 7 * Int(pixel >> 16))
+}
+
+// The rules reckon glow from the tubes' lengths, but halos overlap, and a tight shape is dimmer.
+test "all of a design's signs are painted within three percent of each other's light" {
+  set_time_limit(120s)
+  design = designs[each(0..designs.size)]
+  dark = total_light(neon.unlit())
+  lights = every_sign_of(design).map(sign => total_light(neon.lit(sign)) - dark).sorted()
+  expect lights[0] > 0 and 100 * lights[lights.size - 1] <= 103 * lights[0]
 }
