@@ -92,6 +92,8 @@ pub fn Puzzle.tube_against(self, wrong: Int) -> Tube {
   claim @lineup.puddle.reflects(result)
 
   telling = @hanging().tubes_not_in(@lineup.choices[wrong])
+
+  // The lineup's first claim means that there's always one to give, so this can't panic.
   prove not telling.is_empty()
   telling[0]
 }

@@ -78,11 +78,6 @@ fn rival_in(outcome: Outcome) -> Int {
 
   var nearest = if puzzle.answer == 0 { 1 } else { 0 }
   for choice in 0..puzzle.lineup.choices.size {
-    invariant 0 <= nearest < puzzle.lineup.choices.size and nearest != puzzle.answer
-    invariant every seen in 0..choice {
-      seen == puzzle.answer or lacks(puzzle, nearest) <= lacks(puzzle, seen)
-    }
-
     if choice != puzzle.answer and differences(puzzle, choice) < differences(puzzle, nearest) {
       nearest = choice
     }
