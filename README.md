@@ -25,31 +25,57 @@ The brief left three things open:
 
 ### Proved
 
-No lineup can exist that breaks these (`site/src/rules/lineup.stet`):
+The proofs are about the values in `site/src/rules`, for calls that return. None of them says what's on the screen.
+
+No lineup can exist that breaks these (`lineup.stet`, `sign.stet` and `puddle.stet`):
 
 - Exactly one choice is the hanging sign, and it's the only one that's marked right.
-- Each choice has a whole tube that any other one lacks.
-- A tube that isn't in every choice lies wholly within what the calm puddle reflects, out to the edge of its glass.
-- All the choices have the same colors, and none has over 2% more glow than another. Glow is the tubes' length times their brightness.
+- Each choice has a whole tube that any other one lacks. That's as data, and that they also look different is only tested.
+- A tube that isn't in every choice lies wholly within what the calm puddle reflects, upside down, out to the edge of its glass. No water lies outside the part of the canvas that's painted as the pool.
+- All the choices have the same colors, and none has over 2% more glow than another. Glow is the length of every tube times its color's brightness. The brightnesses, and the light that's really painted, are only tested.
 
-The dealer proposes signs, and these rules are checked on every deal. That it always finds enough signs that pass is only tested. So is measuring a tube's glow, and finding the pixels where it's reflected.
+The dealer proposes signs, and these rules are checked on every deal. A sign that keeps them is never refused. That dealing always finds enough isn't proved, but it has been tried for every night (see below).
 
-These are proved too (`traffic.stet`, `night.stet` and `replay.stet`):
+The prize and the clock (`traffic.stet` and `clock.stet`):
 
-- Waiting never raises the prize, and it's lower once the water is half a percent calmer than it had been.
+- The prize runs from 1,000, at the first instant alone, down to 281. Waiting never raises it, a fresh taxi holds it, and it's lower once the water is half a percent calmer than it had been.
+- The water's roughness falls at every tick between taxis, and each taxi restores it. That's the figure that the prize goes by, and that the ripples follow it is only tested.
 - The latest right answer earns more than a blind guess does on average.
-- A right answer earns the prize, and any other earns nothing. No round is skipped or scored twice.
-- The deciding detail is in the real sign and under water, and is missing from a wrong pick.
-- No instant of the replay has a higher clarity than the one that's called clearest. Working out the clarity is only tested.
+- By the clock, the sign is dark until the first taxi. An answer can be timed from then until the last taxi and at no other time, to within a hundredth of a second. That the page and the painter go by this clock is only tested.
 
-### Only tested
+A night (`night.stet`):
 
-- That tubes which differ also look different, and that the light that's painted on the water is within 5% for the choices of a sample lineup of each design.
-- That the canvas shows the hanging sign, upside down. One test picks the answer from the pixels alone.
+- Its rounds are those that its number names, in order, with 4, 4, 5, 5, 6 and 6 choices.
+- A round takes the first answer that names a choice. No round is skipped or scored twice, and no answer is changed or taken back.
+- A right answer earns the prize, and any other earns nothing. The score is at most 6,000, and is 0 only if no answer was right. The exact total is only tested.
+
+The replay (`replay.stet`):
+
+- The deciding detail is in the real sign and under water. It's missing from a wrong pick, or else from the most similar choice.
+- The replay ends at the first taxi by which you'd answered and the detail had been 75% clear, or else at the last.
+- Its clarities are those of that detail in that round's water, and no instant in it has a higher one than the one that's called clearest. The formula for clarity is only tested.
+
+### Checked as it runs
+
+Besides each deal, the page checks that a link's night and score are in range. Two claims in `game.stet` are checked after every event, but only in tests: the sign is dark while you study, and the replay or the summary is up just when the round has been scored.
+
+### Tried for every case
+
+- All 999,999 nights can be dealt, and in each round every tube that tells the choices apart gets at least 85% clear. In the worst rounds that may be only as the last taxi comes. This is `slow/every_night.stet`, which takes two minutes on four cores, so the gate doesn't run it. The gate pins eight rounds, and fails if they change. **Run it again when you change dealing, a design or the water.**
+- All the signs of a design are fair beside each other where the water covers them, and are painted within 3% of each other's light, before the shore cuts any off.
+- Each version of a detail strays 10 pixels from all that a rival sign could have.
+
+### Only tested, on samples
+
+- That just one choice is the sign in the puddle, in every round of a night and on into the next.
+- That the screen shows it so. `site/test/screen.mjs` plays two nights on the built site, as a phone and as a desktop, and picks each answer from a screenshot. It looks for every choice upright and in its colors, and for one choice's details upside down in the water.
+- That no window crops or covers the reflection, or distorts a choice. Fourteen sizes are tried, from 280 to 2,560 pixels wide.
+- That the canvas is dark until the first taxi, and that the dark water and the light on the street give nothing away.
+- That the light on a real puddle is within 5% for the choices of a lineup of each design.
 - That the water settles, that each taxi stirs it again, and that every fragment gets a lull.
 - That a high clarity looks clear, and that the replay freezes at that instant and shows the water that the player saw.
 - That the answer's place in the row is random.
-- The figures and sentences on the page, the keyboard, phones, saved scores and links.
+- The figures and sentences on the page, the keyboard, phones, links, and saved scores, even with two tabs or no room.
 
 Nothing checks how the sounds sound. The game needs sight, and a challenge link's score is taken on trust.
 
@@ -57,12 +83,14 @@ Nothing checks how the sounds sound. The game needs sight, and a challenge link'
 
 | In site/src | What it has |
 |-|-|
-| rules/ | Signs, puddles, lineups, the taxis' timetable, scoring and the replay, with their claims |
+| rules/ | Signs, puddles, lineups, the taxis' timetable, the clock, scoring and the replay, with their claims |
 | signs/ | Eight designs, the shapes that they're bent from, and the dealer |
 | water/ | The ripples, which are a formula of place and time, and the Wasm that paints the reflection |
 | scene/ | The rest of the 2D canvas: street, taxis, rain and spotlight |
 | game.stet, views/ | The page's state and clock, and its markup |
 
-To check it, run `stet prove --thorough` and `stet test --thorough --scripts`. The page's tests need Chromium.
+To check it, run `stet prove --thorough` and `stet test --thorough --scripts`. The page's tests and its script need Chromium, on the PATH or at CHROME_PATH. To try every night:
+
+    stet build slow/every_night.stet && tmp/every_night
 
 It uses Stet's look, icons and shortcuts. It leaves extra/data_table, since the recap is six pictures with nothing to sort, and widgets/dialog, since a modal would lock the choices that you need to see beside each message.
