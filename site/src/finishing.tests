@@ -77,6 +77,17 @@ test "a worse night in a second tab doesn't replace the best score" {
   expect first.stored(:local, "best-score") == "5856"
 }
 
+test "a tab that slept through another's best night doesn't replace that score" {
+  set_time_limit(120s)
+  tab = start_night()
+  tab.hide()
+  tab.store(:local, "best-score", "5000", is_heard: false)
+  tab.show()
+  play_night(tab, 1)
+  expect tab.stored(:local, "best-score") == "5000"
+  expect tab.texts(css(".tally")) == ["You read 1 of 6 signs. Your best is 5,000."]
+}
+
 test "a night can be finished when there's no room to save its score" {
   set_time_limit(120s)
   tab = start_night()
