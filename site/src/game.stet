@@ -79,9 +79,13 @@ fn settle(answer: Answer?) {
   }
 }
 
+// This goes by what's saved now, since a tab that was asleep won't have heard of another's best.
 fn save_best(score: Int) {
-  @is_new_best = score > @best
-  if @is_new_best { @saved_best.set(score) }
+  @is_new_best = @saved_best.change(saved => {
+    is_better = score > saved
+    if is_better { saved = score }
+    is_better
+  })
 }
 
 pub fn rewind() {
