@@ -60,3 +60,10 @@ test "every fragment gets a lull before the fourth taxi" (seed: u16) {
   readings = List.filled_by(48, step => patches(water, F64(step) * 0.25))
   expect every patch in 0..40 { readings.any(unrests => unrests[patch] < 4.0) }
 }
+
+test "the water doesn't grow calmer at the instant that a taxi hits it" {
+  water = water_from(1)
+  for taxi in water.taxis[1..] {
+    expect overall(water, taxi.hits_at) > 0.98 * overall(water, taxi.hits_at - 0.001)
+  }
+}
