@@ -67,3 +67,33 @@ test "the water doesn't grow calmer at the instant that a taxi hits it" {
     expect overall(water, taxi.hits_at) > 0.98 * overall(water, taxi.hits_at - 0.001)
   }
 }
+
+// How far the reflection moves between two instants, added up over places all across the sign.
+fn travel(water: Water, from: F64, to: F64) -> F64 {
+  (before, after) = (water.at(from), water.at(to))
+  var total = 0.0
+  for i in 0..40 {
+    (x, y) = (F64(210 + i % 10 * 60), F64(60 + i / 10 * 90))
+    (start, end) = (before.shift(x, y), after.shift(x, y))
+    total += (end.x - start.x).hypot(end.y - start.y)
+  }
+
+  total
+}
+
+test "the reflection flows from each instant of a round to the next, and never jumps" (seed: u16) {
+  water = water_from(seed)
+  steps = List.filled_by(last_splash, tick => travel(water, seconds_of(tick), seconds_of(tick + 1)))
+  for tick in 1..last_splash { expect steps[tick] < 2.0 * steps[tick - 1] }
+}
+
+test "the water is never calmer for a taxi's having come" (seed: u16) {
+  water = water_from(seed)
+  for count in 1..water.taxis.size {
+    undisturbed = Water { ..water, taxis: water.taxis[..count].list() }
+    for age in [0.0, 0.1, 0.2, 0.4, 0.8, 1.6] {
+      seconds = water.taxis[count].hits_at + age
+      expect overall(water, seconds) > 0.98 * overall(undisturbed, seconds)
+    }
+  }
+}
