@@ -35,7 +35,7 @@ test "with reduced motion, the title keeps still and the replay opens frozen" {
   tab.click("Start the night")
   watch_until(tab, 8200ms)
   tab.click("Sign 2")
-  expect tab.value("Replay time") == "746"
+  expect tab.value("Replay time") == "759"
 }
 
 test "a round can be played by keyboard alone" {

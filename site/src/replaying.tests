@@ -31,29 +31,29 @@ fn graph_peak(tab: BrowserTab) -> Int {
 
 test "the replay rolls up to the clearest instant, and stays frozen there" {
   tab = mistake_at(8200ms)
-  expect tab.value("Replay time") == "626"
+  expect tab.value("Replay time") == "639"
   wait(1s)
-  expect tab.value("Replay time") == "696"
+  expect tab.value("Replay time") == "709"
   wait(5s)
-  expect tab.value("Replay time") == "746" and graph_peak(tab) == 746
+  expect tab.value("Replay time") == "759" and graph_peak(tab) == 759
   expect diamond_corners(tab).all(light => light > 200)
   tab.click("Watch again")
-  expect tab.value("Replay time") == "626"
+  expect tab.value("Replay time") == "639"
   wait(2s)
-  expect tab.value("Replay time") == "746"
+  expect tab.value("Replay time") == "759"
 }
 
 test "the verdict and the timeline compare that instant with the answer" {
   tab = mistake_at(8200ms)
   expect tab.texts(css(".verdict > *")) == [
     "Not that one",
-    "The deciding detail was the violet diamond. It was clearest at 7.46 s, and you answered 0.74 s later.",
+    "The deciding detail was the violet diamond. It was clearest at 7.59 s, and you answered 0.61 s later.",
   ]
   expect tab.texts(css(".moment .figure > *"))
-    == ["Clearest", "7.46 s", "99% clear", "You answered", "8.20 s", "45% clear"]
+    == ["Clearest", "7.59 s", "99% clear", "You answered", "8.20 s", "45% clear"]
 
   // The timeline ends at 11.99 seconds, just before the next taxi.
-  expect tab.attribute(css(".marker.clearest"), "style") == "left: 62.22%;"
+  expect tab.attribute(css(".marker.clearest"), "style") == "left: 63.3%;"
   expect tab.attribute(css(".marker.ended"), "style") == "left: 68.39%;"
   expect tab.count(css(".marked")) == 2 and tab.count(css(".hanging .marked")) == 1
   expect tab.attribute(css(".mistaken .marked"), "stroke") == "rgb(160 96 255)"

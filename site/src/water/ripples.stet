@@ -20,6 +20,10 @@ pub data Water { taxis: List<Taxi>, chop: List<Wave>, swells: List<Wave>, streng
 // How far from its calm place the water looks for the light that it shows, in pixels.
 pub data Shift { x: F64, y: F64 }
 
+fn Shift.plus(self, other: Shift, share: F64 = 1.0) -> Shift {
+  Shift { x: @x + other.x * share, y: @y + other.y * share }
+}
+
 pub fn stir(puddle: Puddle, strength: F64, edit rng: Rng) -> Water {
   var taxis = List<Taxi>(), chop = List<Wave>(), swells = List<Wave>()
   var side = if rng.chance(0.5) { 1 } else { -1 }
@@ -73,8 +77,15 @@ pub fn ease(x: F64) -> F64 {
 }
 
 // The water at one instant. `fresh` is the roughness behind the latest taxi's front, and `stale`
-// is the roughness ahead of it.
-pub type Surface { water: read Water, seconds: F64, taxi: Taxi?, fresh: F64, stale: F64 }
+// is the roughness ahead of it, where the water is still as the earlier taxi left it.
+pub type Surface {
+  water: read Water,
+  seconds: F64,
+  taxi: Taxi?,
+  earlier: Taxi?,
+  fresh: F64,
+  stale: F64,
+}
 
 // The rain keeps even a quiet puddle trembling.
 const least_roughness = 0.07
@@ -84,14 +95,17 @@ pub fn Water.at(self, seconds: F64) -> Surface {
     water: self,
     seconds,
     taxi: none,
+    earlier: none,
     fresh: least_roughness,
     stale: least_roughness,
   }
 
-  // The first taxi roughens it all at once, or the sign would light up over calm water.
-  before = @taxis[max(latest - 1, 0)]
   taxi = @taxis[latest]
-  Surface { water: self, seconds, taxi, fresh: wake(taxi, seconds), stale: wake(before, seconds) }
+  earlier: Taxi? = if latest > 0 { @taxis[latest - 1] } else { none }
+
+  // The first taxi roughens it all at once, or the sign would light up over calm water.
+  stale = wake(earlier else taxi, seconds)
+  Surface { water: self, seconds, taxi, earlier, fresh: wake(taxi, seconds), stale }
 }
 
 fn wake(taxi: Taxi, seconds: F64) -> F64 {
@@ -102,20 +116,34 @@ fn wake(taxi: Taxi, seconds: F64) -> F64 {
 // In pixels a second.
 const front_speed = 620.0
 
+// One taxi's rings at one place. `reached` goes from 0 to 1 as their front passes.
+data Rings { slope: Shift, reached: F64, surge: F64 }
+
+fn Taxi.rings_at(self, x: F64, y: F64, seconds: F64) -> Rings {
+  age = seconds - @hits_at
+  (across, down) = (x - @x, (y - @y) * foreshortening)
+  distance = (across * across + down * down).sqrt() + 1.0
+  behind_front = age * front_speed - distance
+  reached = ease(behind_front / 110.0)
+
+  // The rings are tallest just behind the front, where they run through the lulls too.
+  surge = reached * ease(1.0 - behind_front / 520.0)
+  ring = reached * (1.1 + 1.6 * surge) * sine((distance - age * 150.0) / 74.0) / distance
+  Rings { slope: Shift { x: ring * across, y: ring * down }, reached, surge }
+}
+
 pub fn Surface.shift(self, x: F64, y: F64) -> Shift {
   var slope = @chop(x, y), roughness = @stale, surge = 0.0
   if @taxi is some(taxi) {
-    age = @seconds - taxi.hits_at
-    (across, down) = (x - taxi.x, (y - taxi.y) * foreshortening)
-    distance = (across * across + down * down).sqrt() + 1.0
-    behind_front = age * front_speed - distance
-    reached = ease(behind_front / 110.0)
-    roughness += (@fresh - @stale) * reached
+    rings = taxi.rings_at(x, y, @seconds)
+    roughness += (@fresh - @stale) * rings.reached
+    surge = rings.surge
+    slope = slope.plus(rings.slope)
 
-    // The rings are tallest just behind the front, where they run through the lulls too.
-    surge = reached * ease(1.0 - behind_front / 520.0)
-    ring = reached * (1.1 + 1.6 * surge) * sine((distance - age * 150.0) / 74.0) / distance
-    slope = Shift { x: slope.x + ring * across, y: slope.y + ring * down }
+    // The earlier taxi's rings run on until the new ones sweep them away.
+    if rings.reached < 1.0 and @earlier is some(earlier) {
+      slope = slope.plus(earlier.rings_at(x, y, @seconds).slope, share: 1.0 - rings.reached)
+    }
   }
 
   // The last of the chop dies away quickly, so that even what no lull reaches can be read in the

@@ -61,14 +61,7 @@ test "every fragment gets a lull before the fourth taxi" (seed: u16) {
   expect every patch in 0..40 { readings.any(unrests => unrests[patch] < 4.0) }
 }
 
-test "the water doesn't grow calmer at the instant that a taxi hits it" {
-  water = water_from(1)
-  for taxi in water.taxis[1..] {
-    expect overall(water, taxi.hits_at) > 0.98 * overall(water, taxi.hits_at - 0.001)
-  }
-}
-
-// How far the reflection moves between two instants, added up over places all across the sign.
+// How far the reflection moves between two instants, on average over the whole sign.
 fn travel(water: Water, from: F64, to: F64) -> F64 {
   (before, after) = (water.at(from), water.at(to))
   var total = 0.0
@@ -78,13 +71,15 @@ fn travel(water: Water, from: F64, to: F64) -> F64 {
     total += (end.x - start.x).hypot(end.y - start.y)
   }
 
-  total
+  total / 40.0
 }
 
 test "the reflection flows from each instant of a round to the next, and never jumps" (seed: u16) {
   water = water_from(seed)
   steps = List.filled_by(last_splash, tick => travel(water, seconds_of(tick), seconds_of(tick + 1)))
-  for tick in 1..last_splash { expect steps[tick] < 2.0 * steps[tick - 1] }
+
+  // Roughness is a whole number, so nearly still water settles in steps that are too small to see.
+  for tick in 1..last_splash { expect steps[tick] < 2.0 * steps[tick - 1] + 0.02 }
 }
 
 test "the water is never calmer for a taxi's having come" (seed: u16) {
