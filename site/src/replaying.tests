@@ -129,3 +129,24 @@ test "a round that runs out has a replay of all of it" {
   expect tab.has_text(css(".verdict"), "and you didn't answer.")
   expect tab.attribute("Replay time", "max") == "1799"
 }
+
+// Any control may be where a choice was, or have the focus that it had.
+test "as a round runs out, nothing that's pressed leaves its replay until half a second later" {
+  set_time_limit(120s)
+  tab = start_night()
+  watch_until(tab, 18200ms + each(0ms, 400ms))
+  for key in ["enter", "space", "1"] {
+    tab.press(key)
+    expect tab.is_visible("The last taxi beat you to it")
+  }
+
+  for control in tab.bounding_boxes(css("button, input")) {
+    tab.finger_down(css("body"), control.x + control.width / 2.0, control.y + control.height / 2.0)
+    tab.finger_up()
+    expect tab.is_visible("The last taxi beat you to it")
+  }
+
+  wait(500ms)
+  tab.click("Next sign")
+  expect tab.is_visible("Hail a taxi")
+}
