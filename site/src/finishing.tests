@@ -25,7 +25,7 @@ test "a night ends with its score, and how each sign went" {
   set_time_limit(120s)
   tab = start_night()
   var hanging = List<List<Text?>>()
-  for index, time in [1200ms, 200ms, 18200ms, 6450ms, 450ms, 3200ms] {
+  for index, time in [1200ms, 200ms, 18950ms, 6450ms, 450ms, 3200ms] {
     watch_until(tab, time)
     tab.press("{if index == 1 { wrong_sign(index) } else { right_sign(index) }}")
     hanging.push(details_in(tab, ".hanging"))

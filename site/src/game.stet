@@ -100,7 +100,7 @@ pub fn freeze(at: Tick) {
 }
 
 pub fn move_on() {
-  if @phase != :reviewing { return }
+  if @phase != :reviewing or hold_replay.running { return }
   if @night.is_over() {
     @phase = :finished
     @clock = long_before
@@ -149,7 +149,17 @@ fn run_round(seconds: F64) {
   before = @clock
   @clock += seconds
   if @night.round.water.taxis.any(taxi => before < taxi.hits_at <= @clock) { sound.splash() }
-  if has_run_out(@clock) { settle(none) }
+  if has_run_out(@clock) {
+    settle(none)
+    hold_replay()
+  }
+}
+
+// An answer that's just too late may land on "Next sign", so that does nothing while this runs.
+action hold_replay() {
+  restart if running
+
+  await sleep(500ms)
 }
 
 fn roll_replay(seconds: F64) {
