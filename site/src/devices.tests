@@ -6,7 +6,7 @@ with test_tabs
 
 test "on a phone, the puddle and all six choices are on the screen together" {
   set_time_limit(120s)
-  (width, height) = each((375, 660), (844, 390))
+  (width, height) = each((375, 660), (375, 553), (844, 390))
   tab = open_game()
   tab.resize(width, height)
   expect not tab.overflows_horizontally(css("html"))
@@ -24,6 +24,23 @@ test "on a phone, the puddle and all six choices are on the screen together" {
     expect box.y >= 0.0 and box.y + box.height <= F64(height)
     expect box.x >= 0.0 and box.x + box.width <= F64(width)
   }
+}
+
+test "on a phone on its side, the replay doesn't scroll the puddle away" {
+  tab = start_night()
+  tab.resize(844, 340)
+  watch_until(tab, 200ms)
+  tab.press("1")
+  expect tab.is_focused("Next sign") and tab.bounding_box(css(".street")).y >= 0.0
+}
+
+test "on a narrow phone, the verdict isn't cut off" {
+  tab = start_night()
+  tab.resize(320, 568)
+  watch_until(tab, 200ms)
+  tab.press("1")
+  verdict = tab.bounding_box(css(".verdict"))
+  expect verdict.x + verdict.width <= 320.0
 }
 
 test "with reduced motion, the title keeps still and the replay opens frozen" {
