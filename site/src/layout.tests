@@ -65,6 +65,46 @@ test "no window crops or covers any of the reflection, in a round or in its repl
   }
 }
 
+// Every mix of these is tried, down to a small phone either way up, less its browser's bars.
+const widths = [320, 375, 480, 568, 667, 719, 720, 844, 959, 960, 1366]
+const heights = [300, 340, 479, 480, 553, 619, 620, 679, 680, 900]
+
+// The windows that can't show the reflection and all of `parts` at once, with nothing scrolled.
+fn windows_too_small_for(tab: BrowserTab, parts: Str) -> List<(Int, Int)> {
+  sizes = widths.flat_map(width => heights.map(height => (width, height)))
+  sizes.filter(((width, height)) => {
+    if width < 568 and height < 480 { return false }
+
+    tab.resize(width, height)
+    [page, street] = tab.bounding_boxes(css("html, .street")) else panic("there's one of each")
+    window = BoundingBox { ..page, height: F64(height) }
+    reflection = reflection_in(street)
+    boxes = tab.bounding_boxes(css(parts))
+    not is_inside(reflection, window)
+      or not is_inside(reflection, unfaded(street))
+      or boxes.any(box => not is_inside(box, window) or box.overlaps(reflection))
+  })
+}
+
+test "all that a round needs fits any window at once, and so does all that its replay needs" {
+  set_time_limit(300s)
+
+  // These rounds have four, five and six choices.
+  index = each(0, 2, 4)
+  tab = open_game("/?night=77")
+  tab.click("Start the night")
+  for _ in 0..index {
+    watch_until(tab, 200ms)
+    tab.press("1")
+    tab.press("enter")
+  }
+
+  watch_until(tab, 200ms)
+  expect windows_too_small_for(tab, ".dashboard, .choice") == []
+  tab.press("1")
+  expect windows_too_small_for(tab, ".verdict, .moment, .moment *, .dashboard") == []
+}
+
 // Each tube has to be where it would be if the sign were upright, unstretched and wholly in view.
 fn expect_picture_of(tab: BrowserTab, picture: Str, sign: Sign) {
   frame = tab.bounding_box(css("{picture} .sign"))
