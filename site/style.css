@@ -24,9 +24,10 @@
 
 h1, h2, p { margin: 0 }
 
+/* In a short window the stage gives way, so that nothing has to be scrolled to. */
 .game {
   display: grid;
-  grid-template: auto minmax(min(230px, 46vh), 1fr) auto auto / minmax(0, 1fr);
+  grid-template: auto minmax(clamp(130px, 100dvh - 350px, 230px), 1fr) auto auto / minmax(0, 1fr);
   max-width: 1680px;
   min-height: min(100dvh, 1040px);
   margin: 0 auto;
@@ -524,6 +525,7 @@ button.secondary {
 @media (width < 960px) or (height < 620px) or (aspect-ratio < 5 / 4) {
   .review {
     grid-area: auto;
+    grid-template-columns: repeat(2, minmax(0, 1fr));
     gap: 8px;
     max-width: 36rem;
     padding: 4px 12px 0;
@@ -538,14 +540,14 @@ button.secondary {
   .verdict h2 { font-size: 1.25rem }
 
   .moment {
-    grid-template-columns: 62px 1fr;
+    grid-template-columns: minmax(0, 62px) 1fr;
     align-items: center;
     width: 100%;
     padding: 5px;
     text-align: left;
   }
 
-  .moment small { letter-spacing: 0.03em }
+  .moment small { letter-spacing: 0.03em; white-space: normal }
 }
 
 @media (width < 720px) {
@@ -594,6 +596,11 @@ button.secondary {
   }
 }
 
+/* A short phone has no room for a third row of choices. */
+@media (width < 720px) and (480px <= height < 680px) {
+  .choices:has(> :nth-child(5)) .choice { flex-basis: min((100% - 16px) / 3, 21vh) }
+}
+
 /* A phone on its side has room for little but the puddle and the choices. */
 @media (height < 480px) {
   .game { padding-bottom: 10px }
@@ -604,6 +611,13 @@ button.secondary {
   .choices { flex-wrap: nowrap }
   .choice kbd { display: none }
   .choice { flex: 0 1 36vh; padding: 2px }
+}
+
+/* A short, wide window has no room for the verdict below the puddle, so it goes beside it. */
+@media (height < 620px) and (aspect-ratio >= 5 / 4) {
+  .is-reviewing { grid-template: auto 1fr auto auto / minmax(0, 1fr) min(62%, 26rem) }
+  .is-reviewing > :is(header, .dashboard, .choices) { grid-column: 1 / -1 }
+  .review { grid-area: 2 / 2; align-self: center }
 }
 
 @media (prefers-reduced-motion: reduce) {

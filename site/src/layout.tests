@@ -80,7 +80,8 @@ fn windows_too_small_for(tab: BrowserTab, parts: Str) -> List<(Int, Int)> {
     window = BoundingBox { ..page, height: F64(height) }
     reflection = reflection_in(street)
     boxes = tab.bounding_boxes(css(parts))
-    not is_inside(reflection, window)
+    reflection.width < 135.0
+      or not is_inside(reflection, window)
       or not is_inside(reflection, unfaded(street))
       or boxes.any(box => not is_inside(box, window) or box.overlaps(reflection))
   })
