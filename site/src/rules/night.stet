@@ -2,7 +2,7 @@
 import random
 import ../signs/catalog { designs }
 import ../signs/design { Design }
-import ../water/ripples { Water, stir }
+import ../water/ripples { Water, keeps_the_timetable, stir }
 import ./lineup { Puzzle }
 import ./traffic { Tick, prize, top_prize }
 
@@ -29,6 +29,7 @@ pub data Round { design: Design, puzzle: Puzzle, water: Water }
 
 pub fn deal_round(night: NightNumber, index: RoundIndex) -> Round {
   claim result.puzzle.lineup.choices.size == [4, 4, 5, 5, 6, 6][index]
+  claim keeps_the_timetable(result.water)
 
   var street = random.new(night), rng = random.stream(night, index)
   design = street.sample(designs, rounds_in_a_night)[index]
@@ -110,6 +111,9 @@ pub fn Night.settle(edit self, answer: Answer?) -> Bool {
   claim if result {
     @is_settled() and identical(@outcomes, old @outcomes + [Outcome { round: old @round, answer }])
   }
+
+  // The score goes up by just what this round earned.
+  claim if result { @score() == (old self).score() + @outcomes[@index].points() }
 
   if @is_settled() { return false }
   if answer is some(given) and not (0 <= given.choice < @round.puzzle.lineup.choices.size) {

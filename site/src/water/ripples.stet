@@ -24,7 +24,16 @@ fn Shift.plus(self, other: Shift, share: F64 = 1.0) -> Shift {
   Shift { x: @x + other.x * share, y: @y + other.y * share }
 }
 
+// The taxis hit the water just when the meter and the prize say that they do.
+pub spec fn keeps_the_timetable(water: Water) -> Bool {
+  water.taxis.size == splashes.size + 1
+    and water.taxis[splashes.size].hits_at == seconds_of(last_splash)
+    and every i, splash in splashes { water.taxis[i].hits_at == seconds_of(splash) }
+}
+
 pub fn stir(puddle: Puddle, strength: F64, edit rng: Rng) -> Water {
+  claim keeps_the_timetable(result)
+
   var taxis = List<Taxi>(), chop = List<Wave>(), swells = List<Wave>()
   var side = if rng.chance(0.5) { 1 } else { -1 }
   for splash in splashes[..] + [last_splash] {
