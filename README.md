@@ -7,6 +7,17 @@ A neon sign hangs just out of view, and its upside-down reflection writhes in a 
 
 It's written in Stet, whose pages are experimental. It needs Node 22.15 or later to build, and has been tried only in Chromium.
 
+## Questions for the owner
+
+The brief leaves these open. Each says what the game does today.
+
+1. **Should a fresh taxi raise the prize?** It only holds it: the prize goes by the calmest that the water has been so far. So an answer in the splash at 3 seconds earns 641, and one in calmer water at 2.5 earns 700. Going by the water now would let you read the sign in a lull and cash in after the next splash.
+2. **May the clearest instant be one that you never saw?** The replay runs on to the first taxi after your answer, and further if the detail hadn't yet been 75% clear. So after a quick answer it nearly always freezes on water that was still to come. Stopping at the answer would often freeze on a blur.
+3. **Which detail decides, when several differ?** It's the first tube of the real sign that your pick lacks, or that the most similar choice lacks if you were right or didn't answer. Another may have been readable sooner, and could be shown in its place.
+4. **Should a night outlast a reload?** It's lost. If the page was opened by a link, a reload starts that link's night again, even after "Play another night". Saving each answer would keep it.
+5. **Should a night that you've seen count for your best?** It does, so you can replay a link knowing its answers, and send that score to a friend. The page could remember which nights you've played, though nothing but a server could vouch for a link's score.
+6. **Should a round pause?** Its clock skips any gap of over 0.6 seconds between frames, so hiding the tab costs nothing, and a device that's always that slow can't play. Counting the gap would cost you a round whenever you're interrupted.
+
 ## How to play
 
 1. **Study the choices** for as long as you like, and then hail a taxi. The sign lights up as the taxi hits the water.
@@ -15,17 +26,13 @@ It's written in Stet, whose pages are experimental. It needs Node 22.15 or later
 
 A night is six signs, with more choices and rougher water as it goes on. At the end you can copy a link that gives a friend the same night. Your best score stays in your browser.
 
-The brief left three things open:
-
-- **The prize** falls from 1,000 to 281, by the calmest that the water has been so far. A fresh taxi holds it, and doesn't raise it, or you could read the sign in a lull and cash in after the next splash.
-- **The deciding detail** is a tube of the real sign that your pick lacks. If you were right, or didn't answer, it's one that the most similar choice lacks.
-- **The replay** covers the round up to the first taxi after your answer, and further if the detail hadn't yet been 75% clear. So its clearest instant may come before or after your answer.
+The prize falls from 1,000 to 281. If a round runs out, "Next sign" does nothing for half a second, so that a late answer can't skip the replay.
 
 ## The rules, and how they're kept
 
 ### Proved
 
-The proofs are about the values in `site/src/rules`, for calls that return. None of them says what's on the screen.
+The proofs are about values, mostly in `site/src/rules`, for calls that return. None of them says what's on the screen.
 
 No lineup can exist that breaks these (`lineup.stet`, `sign.stet` and `puddle.stet`):
 
@@ -36,10 +43,10 @@ No lineup can exist that breaks these (`lineup.stet`, `sign.stet` and `puddle.st
 
 The dealer proposes signs, and these rules are checked on every deal. A sign that keeps them is never refused. That dealing always finds enough isn't proved, but it has been tried for every night (see below).
 
-The prize and the clock (`traffic.stet` and `clock.stet`):
+The prize and the clock (`traffic.stet`, `clock.stet` and `water/ripples.stet`):
 
 - The prize runs from 1,000, at the first instant alone, down to 281. Waiting never raises it, a fresh taxi holds it, and it's lower once the water is half a percent calmer than it had been.
-- The water's roughness falls at every tick between taxis, and each taxi restores it. That's the figure that the prize goes by, and that the ripples follow it is only tested.
+- The water's roughness falls at every tick between taxis, and each taxi restores it. That's the figure that the prize goes by. Every round's taxis hit the water at just those times, but that the ripples follow the figure is only tested.
 - The latest right answer earns more than a blind guess does on average.
 - By the clock, the sign is dark until the first taxi. An answer can be timed from then until the last taxi and at no other time, to within a hundredth of a second. That the page and the painter go by this clock is only tested.
 
@@ -47,13 +54,13 @@ A night (`night.stet`):
 
 - Its rounds are those that its number names, in order, with 4, 4, 5, 5, 6 and 6 choices.
 - A round takes the first answer that names a choice. No round is skipped or scored twice, and no answer is changed or taken back.
-- A right answer earns the prize, and any other earns nothing. The score is at most 6,000, and is 0 only if no answer was right. The exact total is only tested.
+- A right answer earns the prize, and any other earns nothing. The score starts at 0, goes up by just what each round earns, and is at most 6,000.
 
 The replay (`replay.stet`):
 
 - The deciding detail is in the real sign and under water. It's missing from a wrong pick, or else from the most similar choice.
 - The replay ends at the first taxi by which you'd answered and the detail had been 75% clear, or else at the last.
-- Its clarities are those of that detail in that round's water, and no instant in it has a higher one than the one that's called clearest. The formula for clarity is only tested.
+- Its clarities are those of that detail in that round's water, and no instant in it has a higher one than the one that's called clearest. The formula for clarity is only tested. It goes by the ripples alone, so in fewer than one replay in a thousand a passing taxi shades the detail's tip.
 
 ### Checked as it runs
 
@@ -61,7 +68,7 @@ Besides each deal, the page checks that a link's night and score are in range. T
 
 ### Tried for every case
 
-- All 999,999 nights can be dealt, and in each round every tube that tells the choices apart gets at least 85% clear. In the worst rounds that may be only as the last taxi comes. This is `slow/every_night.stet`, which takes two minutes on four cores, so the gate doesn't run it. The gate pins eight rounds, and fails if they change. **Run it again when you change dealing, a design or the water.**
+- All 999,999 nights can be dealt, and in each round every tube that tells the choices apart gets at least 85% clear. In the worst rounds that may be only as the last taxi comes: of 120,000 that were timed, half could be decided within 6 seconds, and five took 17 or more. This is `slow/every_night.stet`, which takes two minutes on four cores, so the gate doesn't run it. The gate pins eight rounds, and fails if they change. **Run it again when you change dealing, a design or the water.**
 - All the signs of a design are fair beside each other where the water covers them, and are painted within 3% of each other's light, before the shore cuts any off.
 - Each version of a detail strays 10 pixels from all that a rival sign could have.
 
@@ -70,14 +77,15 @@ Besides each deal, the page checks that a link's night and score are in range. T
 - That just one choice is the sign in the puddle, in every round of a night and on into the next.
 - That the screen shows it so. `site/test/screen.mjs` plays two nights on the built site, as a phone and as a desktop, and picks each answer from a screenshot. It looks for every choice upright and in its colors, and for one choice's details upside down in the water.
 - That no window crops or covers the reflection, or distorts a choice. Fourteen sizes are tried, from 280 to 2,560 pixels wide.
+- That the puddle and every choice are on the screen together, and so are the puddle, the verdict and the replay's controls. That's tried in 101 windows, down to 320 by 480 and 568 by 300. On a phone you may have to scroll to the marked choices in a replay.
 - That the canvas is dark until the first taxi, and that the dark water and the light on the street give nothing away.
 - That the light on a real puddle is within 5% for the choices of a lineup of each design.
-- That the water settles, that each taxi stirs it again, and that every fragment gets a lull.
+- That the water settles, that each taxi stirs it again and never calms it, that the reflection never jumps, and that every fragment gets a lull.
 - That a high clarity looks clear, and that the replay freezes at that instant and shows the water that the player saw.
 - That the answer's place in the row is random.
-- The figures and sentences on the page, the keyboard, phones, links, and saved scores, even with two tabs or no room.
+- The figures and sentences on the page, the keyboard, phones, links, and saved scores, even with two tabs, a tab that slept, or no room.
 
-Nothing checks how the sounds sound. The game needs sight, and a challenge link's score is taken on trust.
+Nothing checks how the sounds sound. The game needs sight.
 
 ## The code
 
