@@ -3,6 +3,7 @@
 // own pixels, so it would miss a style that flips, tints, hides or covers what the player sees.
 import assert from "node:assert/strict"
 import { withChromium } from "./helpers/chromium.mjs"
+import { click, find, showFrames } from "./helpers/steps.mjs"
 
 // Between them, these nights have all eight designs.
 const games = [
@@ -56,29 +57,6 @@ const isPictured = ({ color, pictured }) =>
 // The reflection is so bright that it washes out, which turns a hue by as much as 30 degrees.
 const isReflected = ({ color, reflected, edges }) =>
   reflected.every(seen => Math.max(...seen) > 180) && hueGap(mixed(edges), color) < 40
-
-async function showFrames(tab, gapsMs) {
-  for (const gap of gapsMs) await tab.run(gap => showFrame(gap), gap)
-}
-
-// Waits for an element, while the game's clock stands still, and gives its text and its middle.
-function find(tab, selector) {
-  return tab.run(async selector => {
-    while (!document.querySelector(selector)) {
-      await showFrame(0)
-      await new Promise(resolve => setTimeout(resolve, 20))
-    }
-    await showFrame(0)
-    const element = document.querySelector(selector)
-    const { x, y, width, height } = element.getBoundingClientRect()
-    return { text: element.textContent, x: x + width / 2, y: y + height / 2 }
-  }, selector)
-}
-
-async function click(tab, selector) {
-  const { x, y } = await find(tab, selector)
-  await tab.click(x, y)
-}
 
 async function playRound(tab, name) {
   await click(tab, ".briefing .primary")

@@ -1,0 +1,43 @@
+#!/usr/bin/env node
+// Looks for a time that's parted from its unit. A page test can't see where a line breaks.
+import assert from "node:assert/strict"
+import { withChromium } from "./helpers/chromium.mjs"
+import { click, find, showFrames } from "./helpers/steps.mjs"
+
+// This runs in the page. It gives each time that shows, and whether it's all on one line.
+function timesOnPage() {
+  const texts = document.createTreeWalker(document.body, NodeFilter.SHOW_TEXT)
+  const times = []
+  while (texts.nextNode()) {
+    for (const { 0: time, index } of texts.currentNode.data.matchAll(/\d+\.\d+\ss\b/g)) {
+      const range = new Range()
+      range.setStart(texts.currentNode, index)
+      range.setEnd(texts.currentNode, index + time.length)
+      const lines = new Set([...range.getClientRects()].map(box => box.top))
+      times.push({ time, isWhole: lines.size === 1 })
+    }
+  }
+  return times
+}
+
+async function expectWholeTimes(tab, count) {
+  const times = await tab.run(timesOnPage)
+  assert.equal(times.length, count)
+  assert.deepEqual(times.filter(({ isWhole }) => !isWhole), [])
+}
+
+// The taxi takes 1.3 seconds to come, so this stops at 0.20.
+async function watch(tab) {
+  await click(tab, ".briefing .primary")
+  await showFrames(tab, [500, 500, 500])
+}
+
+const errors = await withChromium(process.env.SITE, async openTab => {
+  const tab = await openTab("/?night=77", { width: 844, height: 390, pixelRatio: 1 })
+  await click(tab, ".welcome .primary")
+  await watch(tab)
+  await click(tab, ".choice:nth-child(2)")
+  assert.match((await find(tab, ".verdict")).text, /clearest at 2\.82\ss,/)
+  await expectWholeTimes(tab, 4)
+})
+assert.deepEqual(errors, [])
