@@ -3,7 +3,8 @@ import ./rules/night { Outcome }
 import ./rules/replay { Replay }
 import ./rules/traffic { seconds_of }
 
-pub fn stopwatch(ticks: Int) -> Text { "{seconds_of(ticks).to_fixed(2)} s" }
+// The space is one that a line can't break at.
+pub fn stopwatch(ticks: Int) -> Text { "{seconds_of(ticks).to_fixed(2)}\u{a0}s" }
 
 pub fn headline(outcome: Outcome) -> Text {
   if outcome.answer is none { return "The last taxi beat you to it" }
