@@ -24,6 +24,8 @@ function takeOverFrames() {
   let now = 0, waiting = new Map(), lastId = 0
   window.requestAnimationFrame = callback => (waiting.set(++lastId, callback), lastId)
   window.cancelAnimationFrame = id => waiting.delete(id)
+  performance.now = () => now
+  window.passWithNoFrame = gapMs => { now += gapMs }
   window.showFrame = async gapMs => {
     const due = waiting
     waiting = new Map()
