@@ -16,7 +16,6 @@ The brief leaves these open. Each says what the game does today.
 3. **Which detail decides, when several differ?** It's the first tube of the real sign that your pick lacks, or that the most similar choice lacks if you were right or didn't answer. Another may have been readable sooner, and could be shown in its place.
 4. **Should a night outlast a reload?** It's lost. If the page was opened by a link, a reload starts that link's night again, even after "Play another night". Saving each answer would keep it.
 5. **Should a night that you've seen count for your best?** It does, so you can replay a link knowing its answers, and send that score to a friend. The page could remember which nights you've played, though nothing but a server could vouch for a link's score.
-6. **Should a round pause?** Its clock skips any gap of over 0.6 seconds between frames, so hiding the tab costs nothing, and a device that's always that slow can't play. Counting the gap would cost you a round whenever you're interrupted.
 
 ## How to play
 
@@ -27,6 +26,8 @@ The brief leaves these open. Each says what the game does today.
 A night is six signs, with more choices and rougher water as it goes on. At the end you can copy a link that gives a friend the same night. Your best score stays in your browser.
 
 The prize falls from 1,000 to 281. If a round runs out, "Next sign" does nothing for half a second, so that a late answer can't skip the replay.
+
+A round's clock counts all the time that the page is showing, however far apart the frames are. A hidden tab pauses it at no cost. An answer earns what the meter shows, unless that frame is over a quarter of a second old, and then it's timed when it's given.
 
 ## The rules, and how they're kept
 
@@ -82,6 +83,8 @@ Besides each deal, the page checks that a link's night and score are in range. T
 - That the light on a real puddle is within 5% for the choices of a lineup of each design.
 - That the water settles, that each taxi stirs it again and never calms it, that the reflection never jumps, and that every fragment gets a lull.
 - That a high clarity looks clear, and that the replay freezes at that instant and shows the water that the player saw.
+- That the clock counts the time for which the page is showing, at drawn frame rates, and for presses between frames that are far apart (`site/test/slow_frames.mjs`).
+- That no line can break between a time and its unit (`site/test/line_breaks.mjs`).
 - That the answer's place in the row is random.
 - The figures and sentences on the page, the keyboard, phones, links, and saved scores, even with two tabs, a tab that slept, or no room.
 
@@ -95,9 +98,9 @@ Nothing checks how the sounds sound. The game needs sight.
 | signs/ | Eight designs, the shapes that they're bent from, and the dealer |
 | water/ | The ripples, which are a formula of place and time, and the Wasm that paints the reflection |
 | scene/ | The rest of the 2D canvas: street, taxis, rain and spotlight |
-| game.stet, views/ | The page's state and clock, and its markup |
+| game.stet, timekeeper.stet, views/ | The page's state and clock, and its markup |
 
-To check it, run `stet prove --thorough` and `stet test --thorough --scripts`. The page's tests and its script need Chromium, on the PATH or at CHROME_PATH. To try every night:
+To check it, run `stet prove --thorough` and `stet test --thorough --scripts`. The page's tests and its scripts need Chromium, on the PATH or at CHROME_PATH. To try every night:
 
     stet build slow/every_night.stet && tmp/every_night
 

@@ -7,6 +7,7 @@ import ./rules/replay { Replay }
 import ./rules/traffic { Tick, last_splash, seconds_of }
 import ./scene/taxi { approach_seconds }
 import ./sound
+import ./timekeeper
 
 pub type Phase = title | studying | watching | reviewing | finished
 
@@ -57,12 +58,16 @@ pub fn study() {
 
 pub fn hail_taxi() {
   if @phase != :studying { return }
+  advance(timekeeper.overdue_seconds())
   @phase = :watching
   @clock = -approach_seconds
   sound.horn()
 }
 
 pub fn choose(choice: Int) {
+  // A press that's made in the dark stays unheard, even if the sign was due to light by then.
+  if @now is none { return }
+  advance(timekeeper.overdue_seconds())
   at = @now else return
   settle(Answer { choice, at })
 }
@@ -115,16 +120,8 @@ pub fn start_another_night() {
   study()
 }
 
-// A hidden tab gets no frames, so a longer gap than this counts as a pause.
-const longest_frame_ms = 600.0
-
 task keep_time {
-  var last_frame = await Window.next_frame()
-  loop {
-    frame = await Window.next_frame()
-    if frame - last_frame <= longest_frame_ms { advance((frame - last_frame) / 1000.0) }
-    last_frame = frame
-  }
+  loop { advance(await timekeeper.seconds_to_next_frame()) }
 }
 
 fn advance(seconds: F64) {

@@ -1,4 +1,5 @@
 // The round's clock, on devices of any speed.
+import random
 import test_tabs { css, wait }
 import ./player { start_night }
 
@@ -12,25 +13,25 @@ test "at one frame a second, a round runs out and its replay is up" {
   expect tab.texts(css(".verdict h2")) == ["The last taxi beat you to it"]
 }
 
-data Stretch { frame_rate: Int, hundredths: Int, is_hidden: Bool }
-  where 1 <= frame_rate <= 8 and 1 <= hundredths <= 200
-
-type Stretches = List<Stretch> where it.size <= 7
-
-test "the clock reads the time for which the page has been showing" (stretches: Stretches) {
+test "the clock reads the time for which the page has been showing" {
   set_time_limit(120s)
+  var rng = random.new(each(1, 2))
   tab = start_night()
-  tab.set_frame_rate(1)
-  tab.click("Hail a taxi")
-  wait(2500ms)
-  var shown = 120
-  for stretch in stretches {
-    tab.set_frame_rate(stretch.frame_rate)
-    if stretch.is_hidden { tab.hide() } else { shown += stretch.hundredths }
-    wait(10ms * stretch.hundredths)
-    if stretch.is_hidden { tab.show() }
-  }
+  for _ in 0..6 {
+    tab.set_frame_rate(1)
+    tab.click("Hail a taxi")
+    wait(2500ms)
+    var shown = 120
+    for _ in 0..7 {
+      (is_hidden, hundredths) = (rng.below(3) == 0, 1 + rng.below(200))
+      tab.set_frame_rate(1 + rng.below(8))
+      if is_hidden { tab.hide() } else { shown += hundredths }
+      wait(10ms * hundredths)
+      if is_hidden { tab.show() }
+    }
 
-  tab.press("1")
-  expect tab.texts(css(".moment.ended b")) == ["{shown / 100}.{(shown % 100).zero_pad(2)} s"]
+    tab.press("1")
+    expect tab.texts(css(".moment.ended b")) == ["{shown / 100}.{(shown % 100).zero_pad(2)} s"]
+    tab.press("enter")
+  }
 }
