@@ -1,9 +1,10 @@
-// The steps of playing, for the page's tests. They play night 1, at four frames a second.
+// The steps of playing, for the page's tests. They play at four frames a second, and
+// night 1 unless they're given another.
 import test_tabs { BrowserTab, TestColor, css, open_blank_tab, wait }
 import ./rules/night { RoundIndex, deal_round }
 
-pub fn open_game(address: Str = "/?night=1") -> BrowserTab {
-  tab = open_blank_tab()
+pub fn open_game(address: Str = "/?night=1", browser: Str = "tab") -> BrowserTab {
+  tab = open_blank_tab(browser: browser)
 
   // In a window as wide as this, none of the canvas is cropped.
   tab.resize(1600, 800)
@@ -13,8 +14,8 @@ pub fn open_game(address: Str = "/?night=1") -> BrowserTab {
   tab
 }
 
-pub fn start_night() -> BrowserTab {
-  tab = open_game()
+pub fn start_night(address: Str = "/?night=1") -> BrowserTab {
+  tab = open_game(address)
   tab.click("Start the night")
   tab
 }
@@ -25,11 +26,23 @@ pub fn watch_until(tab: BrowserTab, time: Duration) {
   wait(1300ms + time)
 }
 
+// Gives these answers in turn, each at `time`, and leaves each one's replay.
+pub fn answer_signs(tab: BrowserTab, signs: [Int], time: Duration = 200ms) {
+  for sign in signs {
+    watch_until(tab, time)
+    tab.press("{sign}")
+    tab.click(css(".replaying .primary"))
+  }
+}
+
 // These two give a sign's number, as the page shows it.
 pub fn right_sign(index: RoundIndex) -> Int { deal_round(1, index).puzzle.answer + 1 }
 pub fn wrong_sign(index: RoundIndex) -> Int { right_sign(index) % 4 + 1 }
 
 pub fn figure(tab: BrowserTab, name: Str) -> Text { tab.texts(css(".{name} b")).join("|") }
+
+// The sign that's been reached, and the score.
+pub fn standing(tab: BrowserTab) -> (Text, Text) { (figure(tab, "progress"), figure(tab, "score")) }
 
 // The color at a place in the picture, which is 1440 by 560.
 pub fn street_color(tab: BrowserTab, x: F64, y: F64) -> TestColor {
