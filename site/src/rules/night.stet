@@ -1,4 +1,5 @@
 // A night is six rounds, which get harder. Its number decides every sign and ripple in it.
+import json { Json }
 import random
 import ../signs/catalog { designs }
 import ../signs/design { Design }
@@ -24,6 +25,8 @@ const levels = [
 pub const rounds_in_a_night = 6
 pub type RoundIndex = Int where 0 <= it < rounds_in_a_night
 
+pub fn choices_in(index: RoundIndex) -> Int { levels[index].choices }
+
 pub data Round { design: Design, puzzle: Puzzle, water: Water }
   where puzzle.lineup.choices.size >= 4
 
@@ -39,7 +42,7 @@ pub fn deal_round(night: NightNumber, index: RoundIndex) -> Round {
   Round { design, puzzle, water }
 }
 
-pub data Answer { choice: Int, at: Tick }
+pub data Answer is Json { choice: Int, at: Tick }
 
 // How a round ended. It has no answer if the last taxi came first.
 pub data Outcome { round: Round, answer: Answer? }
