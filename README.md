@@ -7,16 +7,6 @@ A neon sign hangs just out of view, and its upside-down reflection writhes in a 
 
 It's written in Stet, whose pages are experimental. It needs Node 22.15 or later to build, and has been tried only in Chromium.
 
-## Questions for the owner
-
-The brief leaves these open. Each says what the game does today.
-
-1. **Should a fresh taxi raise the prize?** It only holds it: the prize goes by the calmest that the water has been so far. So an answer in the splash at 3 seconds earns 641, and one in calmer water at 2.5 earns 700. Going by the water now would let you read the sign in a lull and cash in after the next splash.
-2. **May the clearest instant be one that you never saw?** The replay runs on to the first taxi after your answer, and further if the detail hadn't yet been 75% clear. So after a quick answer it nearly always freezes on water that was still to come. Stopping at the answer would often freeze on a blur.
-3. **Which detail decides, when several differ?** It's the first tube of the real sign that your pick lacks, or that the most similar choice lacks if you were right or didn't answer. Another may have been readable sooner, and could be shown in its place.
-4. **Should a night outlast a reload?** It's lost. If the page was opened by a link, a reload starts that link's night again, even after "Play another night". Saving each answer would keep it.
-5. **Should a night that you've seen count for your best?** It does, so you can replay a link knowing its answers, and send that score to a friend. The page could remember which nights you've played, though nothing but a server could vouch for a link's score.
-
 ## How to play
 
 1. **Study the choices** for as long as you like, and then hail a taxi. The sign lights up as the taxi hits the water.
@@ -27,7 +17,27 @@ A night is six signs, with more choices and rougher water as it goes on. At the 
 
 The prize falls from 1,000 to 281. If a round runs out, "Next sign" does nothing for half a second, so that a late answer can't skip the replay.
 
-A round's clock counts all the time that the page is showing, however far apart the frames are. A hidden tab pauses it at no cost. An answer earns what the meter shows, unless that frame is over a quarter of a second old, and then it's timed when it's given.
+## Rules that the brief leaves open
+
+1. **A fresh taxi only holds the prize.** The prize goes by the calmest that the water has been so far. So an answer in the splash at 3 seconds earns 641, and one in calmer water at 2.5 earns 700.
+2. **The clearest instant may come after your answer.** The replay runs on to the first taxi after your answer, and further if the detail hadn't yet been 75% clear.
+3. **One detail decides, even when several differ.** It's the first tube of the real sign that your pick lacks, or that the most similar choice lacks if you were right or didn't answer.
+4. **A night outlasts a reload.** It has begun once its first sign has lit, and is finished once you press "Finish".
+   - A reload keeps the tab's unfinished night. If no link named that night, the address notes it as `?playing=`.
+   - A link opens the night that it names. Any other address opens the night last played if that's unfinished, and otherwise a new one. Opening a night doesn't count as playing it, but continuing does.
+   - "Continue the night" returns to the study or the replay that you left, or to the study if the first taxi was still coming. A round that you left with its sign lit is scored as unanswered when you continue.
+   - With two tabs on one night, the first result that's saved for a round stands in both. A sign lights in just one of them. The other says so, and scores nothing unless you continue there.
+5. **A night is played once.** A finished night's link opens its summary and recap, with the score that it got, and doesn't announce a new best again. A new night is never one that's remembered.
+   - The browser remembers the 200 nights played most recently. Another browser, or cleared storage, starts afresh. Nothing vouches for the score in a link.
+   - With no room to save, or with saved nights that can't be read, you can still play a night to its end. One that couldn't be saved is lost at a reload, and unreadable ones are replaced at the next save. A night that has been saved once needs no more room.
+6. **A round pauses only while its tab is hidden,** and at no cost. Otherwise its clock counts all the time that passes, however far apart the frames are. An answer earns what the meter shows, unless that frame is over a quarter of a second old, and then it's timed when it's given.
+
+These two must always hold:
+
+- While a night is remembered, no reload, link or second tab changes a result, scores a round twice, or starts the clock again on a sign that you've seen lit.
+- A night that you continue has just the answers, score and replays that it had when you left.
+
+They rest on the browser's storage. That has no lock, so it can miss one of two saves that tabs make within a few milliseconds, and a browser that's killed can lose its last minute of saves.
 
 ## The rules, and how they're kept
 
@@ -57,6 +67,16 @@ A night (`night.stet`):
 - A round takes the first answer that names a choice. No round is skipped or scored twice, and no answer is changed or taken back.
 - A right answer earns the prize, and any other earns nothing. The score starts at 0, goes up by just what each round earns, and is at most 6,000.
 
+The nights that are remembered (`progress.stet` and `journal.stet`):
+
+- No step changes a remembered result or makes a sign dark again. A sign lights only if it hasn't lit before, and a round is scored only if it has no result, in this tab or in what's saved.
+- A tab's step is refused if what's saved is further on. Otherwise a tab that agrees with what's saved may take any step that's due.
+- A night is dealt again with just the answers that were kept. Coming back scores a lit round as unanswered, and changes nothing else. A finished night takes no more steps.
+- A step puts its night first, and leaves the 199 others that were played most recently as they were.
+- A page opens its link's night, or else its own or the latest if that's unfinished, or else a new one. A new night isn't a remembered one.
+
+That the page saves every step, and reads back what it saved, is only tested.
+
 The replay (`replay.stet`):
 
 - The deciding detail is in the real sign and under water. It's missing from a wrong pick, or else from the most similar choice.
@@ -65,7 +85,7 @@ The replay (`replay.stet`):
 
 ### Checked as it runs
 
-Besides each deal, the page checks that a link's night and score are in range. Two claims in `game.stet` are checked after every event, but only in tests: the sign is dark while you study, and the replay or the summary is up just when the round has been scored.
+Besides each deal, the page checks that a link's night and score are in range, and that saved nights are ones that play could have left. Four claims in `game.stet` are checked after every event, but only in tests. The sign is dark while you study, and is noted as lit just when it lights. Past the first screen, the replay or the summary is up just when the round has been scored. The summary is up just when the night is finished.
 
 ### Tried for every case
 
@@ -85,6 +105,7 @@ Besides each deal, the page checks that a link's night and score are in range. T
 - That a high clarity looks clear, and that the replay freezes at that instant and shows the water that the player saw.
 - That the clock counts the time for which the page is showing, at drawn frame rates, and for presses between frames that are far apart (`site/test/slow_frames.mjs`).
 - That no line can break between a time and its unit (`site/test/line_breaks.mjs`).
+- That on the screen, no drawn mix of reloads, links and two tabs lights a sign twice, changes a replay or loses a score.
 - That the answer's place in the row is random.
 - The figures and sentences on the page, the keyboard, phones, links, and saved scores, even with two tabs, a tab that slept, or no room.
 
@@ -94,11 +115,11 @@ Nothing checks how the sounds sound. The game needs sight.
 
 | In site/src | What it has |
 |-|-|
-| rules/ | Signs, puddles, lineups, the taxis' timetable, the clock, scoring and the replay, with their claims |
+| rules/ | Signs, puddles, lineups, the taxis' timetable, the clock, scoring, the replay and the journal of nights, with their claims |
 | signs/ | Eight designs, the shapes that they're bent from, and the dealer |
 | water/ | The ripples, which are a formula of place and time, and the Wasm that paints the reflection |
 | scene/ | The rest of the 2D canvas: street, taxis, rain and spotlight |
-| game.stet, timekeeper.stet, views/ | The page's state and clock, and its markup |
+| game.stet, timekeeper.stet, memory.stet, views/ | The page's state, clock and storage, and its markup |
 
 To check it, run `stet prove --thorough` and `stet test --thorough --scripts`. The page's tests and its scripts need Chromium, on the PATH or at CHROME_PATH. To try every night:
 

@@ -194,6 +194,17 @@ h1 span {
   font-size: 1.1rem;
 }
 
+.standing {
+  display: flex;
+  gap: 36px;
+  text-align: center;
+}
+
+.forfeit {
+  color: var(--faint);
+  text-align: center;
+}
+
 /* The dashboard, between the stage and the choices */
 
 .dashboard {

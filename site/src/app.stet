@@ -2,12 +2,12 @@ import icons { Icon }
 import site
 import widgets/shortcuts
 import ./game
-import ./rules/night { rounds_in_a_night }
 import ./sound
 import ./views/choices { Choices }
 import ./views/meter { Meter }
 import ./views/review { Review }
 import ./views/stage { Street }
+import ./views/standing { Standing }
 import ./views/summary { Recap, Summary }
 import ./views/welcome { Welcome }
 
@@ -35,7 +35,12 @@ view Page() {
     } else if game.phase == :finished {
       <Recap/>
     } else {
-      if game.replay is some(replay) { <Review replay={replay}/> } else { <Meter/> }
+      if game.replay is some(replay) {
+        // Another tab's result can take one replay's place, and the close-ups are drawn only once.
+        <Review key={game.night.index} replay={replay}/>
+      } else {
+        <Meter/>
+      }
       <Choices/>
     }
   </main>
@@ -49,10 +54,7 @@ view Header() {
         <p class="figure best"><small>"Your best"</small><b>{game.best.with_commas()}</b></p>
       }
     } else {
-      <p class="figure progress">
-        <small>"Sign"</small><b>"{game.night.index + 1} of {rounds_in_a_night}"</b>
-      </p>
-      <p class="figure score"><small>"Score"</small><b>{game.night.score().with_commas()}</b></p>
+      <Standing/>
     }
     <button
       class="ghost icon"
@@ -68,9 +70,16 @@ view Header() {
 view Briefing() {
   <section class="briefing">
     <h2>{game.night.round.design.name}</h2>
-    <p>
-      "Find what differs among the signs below. The real one lights up when the taxi hits the water."
-    </p>
-    <button class="primary" autofocus on.click={game.hail_taxi()}>"Hail a taxi"</button>
+    if game.is_lit_elsewhere {
+      <p>"This sign has lit in another tab. Continuing here scores it as unanswered."</p>
+      <button class="primary" autofocus on.click={game.start_or_continue()}>
+        "Continue the night"
+      </button>
+    } else {
+      <p>
+        "Find what differs among the signs below. The real one lights up when the taxi hits the water."
+      </p>
+      <button class="primary" autofocus on.click={game.hail_taxi()}>"Hail a taxi"</button>
+    }
   </section>
 }

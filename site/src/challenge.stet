@@ -1,4 +1,4 @@
-// A link that lets a friend play the same night, and gives them a score to beat.
+// The night in the page's address. A link lets a friend play the same one, with a score to beat.
 import browser
 import router
 import ./rules/night { Night, NightNumber, rounds_in_a_night }
@@ -7,6 +7,14 @@ import ./rules/traffic { top_prize }
 type Score = Int where 0 <= it <= rounds_in_a_night * top_prize
 
 pub fn linked_night() -> NightNumber? { NightNumber.of(try number_in_address("night")) }
+
+// A night that no link named is noted in the address, so that a reload comes back to it. Unlike a
+// link, the note stops counting once the night is finished, so a bookmark doesn't get stuck there.
+pub fn own_night() -> NightNumber? { NightNumber.of(try number_in_address("playing")) }
+
+pub fn keep_in_address(night: NightNumber) {
+  if linked_night() != night { router.replace("?playing={night}") }
+}
 
 // The friend's score, if this is the night that they sent.
 pub fn score_to_beat(night: NightNumber) -> Int? {

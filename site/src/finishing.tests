@@ -1,6 +1,8 @@
 // Whole nights, and what comes after them.
 import test_tabs { BrowserTab, css, wait }
-import ./player { figure, open_game, right_sign, start_night, watch_until, wrong_sign }
+import ./player {
+  answer_signs, figure, open_game, right_sign, start_night, watch_until, wrong_sign,
+}
 
 with test_tabs
 
@@ -12,6 +14,8 @@ fn play_night(tab: BrowserTab, right: Int) {
     tab.click(if index < 5 { "Next sign" } else { "Finish" })
   }
 }
+
+const one_right_in_77 = [3, 1, 1, 1, 1, 1]
 
 // The lines of a picture's last five tubes, which are its details.
 fn details_in(tab: BrowserTab, picture: Str) -> List<Text?> {
@@ -54,22 +58,22 @@ test "the best score outlasts a reload, and a worse night" {
   set_time_limit(120s)
   tab = start_night()
   play_night(tab, 2)
-  tab.reload()
+  tab.visit("/?night=77")
   wait(500ms)
   expect figure(tab, "best") == "1,952"
   tab.click("Start the night")
-  play_night(tab, 1)
+  answer_signs(tab, one_right_in_77)
   expect tab.texts(css(".tally")) == ["You read 1 of 6 signs. Your best is 1,952."]
 }
 
 test "a worse night in a second tab doesn't replace the best score" {
   set_time_limit(120s)
-  (first, second) = (start_night(), start_night())
+  (first, second) = (start_night(), start_night("/?night=77"))
   for index in 0..6 {
     first.click("Hail a taxi")
     watch_until(second, 200ms)
     first.press("{right_sign(index)}")
-    second.press("{if index == 0 { right_sign(index) } else { wrong_sign(index) }}")
+    second.press("{one_right_in_77[index]}")
     for tab in [first, second] { tab.press("enter") }
   }
 

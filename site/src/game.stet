@@ -1,8 +1,10 @@
 // What's happening on the page, and the clock that drives it.
 import storage
-import ./challenge { linked_night }
+import ./challenge { keep_in_address, linked_night, own_night }
+import ./memory { journal_key, recall }
 import ./rules/clock { has_run_out, is_lit, tick_at }
-import ./rules/night { Answer, Night, NightNumber, last_night }
+import ./rules/night { Answer, NightNumber, last_night, rounds_in_a_night }
+import ./rules/progress { Progress, Step }
 import ./rules/replay { Replay }
 import ./rules/traffic { Tick, last_splash, seconds_of }
 import ./scene/taxi { approach_seconds }
@@ -11,15 +13,24 @@ import ./timekeeper
 
 pub type Phase = title | studying | watching | reviewing | finished
 
-pub var night = Night(linked_night() else any_night())
-pub var phase = Phase.title
+pub var progress = recall().night_to_open(linked_night(), own_night(), any_night())
+pub live night = @progress.night()
+pub var phase: Phase = if @progress.stage == :finished { :finished } else { :title }
+
+// This tab doesn't show a sign that lit in another.
+pub live is_lit_elsewhere = @phase == :studying and @progress.stage == :lit
+
+live other_tabs = storage.watch(journal_key, on.outside_change: follow_other_tabs())
 
 live saved_best = storage.slot("best-score", 0)
 pub live best = @saved_best.value
 pub var is_new_best = false
 
+// The night that set the best score. A reload may come between its last answer and its summary.
+live best_night = storage.slot("best-night", 0, shows_notice: false)
+
 // The instant that's on the canvas, in seconds from the first taxi's splash.
-pub var clock = title_opening
+pub var clock = if @phase == :title { title_opening } else { long_before }
 
 // Answers are taken from the first splash until the last.
 pub live now: Tick? = if @phase == :watching { tick_at(@clock) } else { none }
@@ -37,7 +48,9 @@ pub live shown_tick: Tick = tick_at(@clock) else 0
 // A round's sign is dark until it's being timed, and its answer is shown only once it's been
 // scored.
 tested claim if @phase == :studying { not is_lit(@clock) }
-tested claim @night.is_settled() == (@phase is :reviewing | :finished)
+tested claim if @phase == :watching { is_lit(@clock) == (@progress.stage == :lit) }
+tested claim if @phase != :title { @night.is_settled() == (@phase is :reviewing | :finished) }
+tested claim (@phase == :finished) == (@progress.stage == :finished)
 
 // The replay shows this many seconds before it freezes, in slow motion.
 const run_up = 1.2
@@ -51,13 +64,73 @@ const long_before = -60.0
 
 fn any_night() -> NightNumber { 1 + Random.below(last_night) }
 
-pub fn study() {
-  @phase = :studying
+task remember_own_night {
+  run while @phase != :title or @progress.has_begun()
+  restart on @progress.number
+
+  keep_in_address(@progress.number)
+}
+
+// Goes to the screen for a night's stage.
+fn show(take progress: Progress) {
+  @progress = progress
+  match @progress.stage {
+    :studying | :lit => show_dark_street(:studying)
+    :reviewing => show_replay()
+    :finished => {
+      @saved_best.read_again()
+      show_dark_street(:finished)
+    }
+  }
+}
+
+fn show_dark_street(phase: Phase) {
+  @phase = phase
   @clock = long_before
 }
 
+fn show_replay() {
+  @phase = :reviewing
+  if @replay is some(reviewed) and prefers_stillness() {
+    freeze(reviewed.clearest)
+  } else {
+    rewind()
+  }
+}
+
+// Takes a step, and shows where it leads. If another tab has got further, this shows that instead,
+// and returns false.
+fn take_step(step: Step) -> Bool {
+  next = memory.play(@progress, step) else {
+    show(recall().catch_up(@progress))
+    return false
+  }
+
+  is_last_result = next.answers.size == rounds_in_a_night and not @night.is_over()
+  if step is :light { @progress = next } else { show(next) }
+  if is_last_result { save_best() }
+  true
+}
+
+// The first screen stays up unless the night is finished, and a replay until there's a new result.
+fn follow_other_tabs() {
+  latest = recall().catch_up(@progress)
+  if latest == @progress or (@phase == :reviewing and latest.answers == @progress.answers) {
+    return
+  }
+
+  if @phase == :title and latest.stage != :finished { @progress = latest } else { show(latest) }
+}
+
+pub fn start_or_continue() {
+  @progress = recall().catch_up(@progress)
+  _ = take_step(:resume)
+}
+
 pub fn hail_taxi() {
-  if @phase != :studying { return }
+  if @phase != :studying or @is_lit_elsewhere { return }
+  latest = recall().catch_up(@progress)
+  if latest != @progress { return show(latest) }
   advance(timekeeper.overdue_seconds())
   @phase = :watching
   @clock = -approach_seconds
@@ -73,24 +146,20 @@ pub fn choose(choice: Int) {
 }
 
 fn settle(answer: Answer?) {
-  if not @night.settle(answer) { return }
+  if not take_step(:settle(answer)) { return }
   if @night.outcomes[@night.index].is_right() { sound.right() } else { sound.wrong() }
-  if @night.is_over() { save_best(@night.score()) }
-  @phase = :reviewing
-  if @replay is some(reviewed) and prefers_stillness() {
-    freeze(reviewed.clearest)
-  } else {
-    rewind()
-  }
 }
 
 // This goes by what's saved now, since a tab that was asleep won't have heard of another's best.
-fn save_best(score: Int) {
-  @is_new_best = @saved_best.change(saved => {
-    is_better = score > saved
-    if is_better { saved = score }
-    is_better
+fn save_best() {
+  score = @night.score()
+  is_better = @saved_best.change(saved => {
+    was = saved
+    saved = max(was, score)
+    score > was
   })
+
+  if is_better { @best_night.set(@night.number) }
 }
 
 pub fn rewind() {
@@ -106,18 +175,14 @@ pub fn freeze(at: Tick) {
 
 pub fn move_on() {
   if @phase != :reviewing or hold_replay.running { return }
-  if @night.is_over() {
-    @phase = :finished
-    @clock = long_before
-  } else {
-    @night.move_on()
-    study()
-  }
+  @is_new_best = take_step(:move_on)
+    and @phase == :finished
+    and (@best_night.value, @best) == (@night.number, @night.score())
 }
 
 pub fn start_another_night() {
-  @night = Night(any_night())
-  study()
+  @is_new_best = false
+  show(recall().new_night(any_night()))
 }
 
 task keep_time {
@@ -144,6 +209,7 @@ fn idle(seconds: F64, start: F64, end: F64) {
 
 fn run_round(seconds: F64) {
   before = @clock
+  if not is_lit(before) and is_lit(before + seconds) and not take_step(:light) { return }
   @clock += seconds
   if @night.round.water.taxis.any(taxi => before < taxi.hits_at <= @clock) { sound.splash() }
   if has_run_out(@clock) {

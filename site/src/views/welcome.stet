@@ -1,6 +1,7 @@
 // The first screen, which says how to play.
 import ../challenge { score_to_beat }
 import ../game
+import ./standing { Standing }
 
 pub view Welcome() {
   <section class="welcome">
@@ -21,6 +22,14 @@ pub view Welcome() {
         "A friend scored {theirs.with_commas()} on these signs. Can you beat that?"
       </p>
     }
-    <button class="primary" autofocus on.click={game.study()}>"Start the night"</button>
+    if game.progress.has_begun() {
+      <div class="standing"><Standing/></div>
+    }
+    if game.progress.stage == :lit {
+      <p class="forfeit">"This sign has already lit, so continuing scores it as unanswered."</p>
+    }
+    <button class="primary" autofocus on.click={game.start_or_continue()}>
+      if game.progress.has_begun() { "Continue the night" } else { "Start the night" }
+    </button>
   </section>
 }
