@@ -106,6 +106,7 @@ Besides each deal, the page checks that a link's night and score are in range, a
 - That the clock counts the time for which the page is showing, at drawn frame rates, and for presses between frames that are far apart (`site/test/slow_frames.mjs`).
 - That no line can break between a time and its unit (`site/test/line_breaks.mjs`).
 - That on the screen, no drawn mix of reloads, links and two tabs lights a sign twice, changes a replay or loses a score.
+- That the first result stands in a tab that slept, and that a night can be played with no room or with unreadable saves. `site/test/full_storage.mjs` fills a real browser's storage in the middle of a night, beside 200 others.
 - That the answer's place in the row is random.
 - The figures and sentences on the page, the keyboard, phones, links, and saved scores, even with two tabs, a tab that slept, or no room.
 

@@ -1,7 +1,7 @@
 // Two tabs on one night. The first sign of night 77 is number 3.
 import random
 import test_tabs { BrowserTab, css, wait }
-import ./player { figure, open_game, standing, start_night, watch_until }
+import ./player { answer_signs, figure, open_game, standing, start_night, watch_until }
 
 with test_tabs
 
@@ -39,6 +39,59 @@ test "a sign that's misread in one tab stays misread in the other, even if that 
     tab.click("Continue the night")
     expect is_misread(tab)
   }
+}
+
+test "the first result stands in a tab that slept with its sign lit" {
+  sleeper = start_apart()
+  watch_until(sleeper, 200ms)
+  sleeper.hide()
+  other = open_game("/?night=77")
+  pass_on_saves(sleeper, other)
+  other.reload()
+  other.click("Continue the night")
+  pass_on_saves(other, sleeper)
+  sleeper.show()
+  sleeper.press("3")
+  expect sleeper.is_visible("The last taxi beat you to it") and standing(sleeper) == ("1 of 6", "0")
+}
+
+test "a tab that slept into the next round shows its study, and hails no taxi for it" {
+  (first, sleeper) = (start_night("/?night=77"), start_apart())
+  answer_signs(first, [3])
+  pass_on_saves(first, sleeper)
+  sleeper.click("Hail a taxi")
+  expect standing(sleeper) == ("2 of 6", "976") and sleeper.is_visible("Hail a taxi")
+}
+
+test "opening a tab scores nothing" {
+  first = start_night("/?night=77")
+  watch_until(first, 200ms)
+  second = open_game("/")
+  expect standing(second) == ("1 of 6", "0") and second.is_visible(css(".forfeit"))
+  first.press("3")
+  expect standing(first) == ("1 of 6", "916") and standing(second) == standing(first)
+  expect not second.is_visible(css(".forfeit"))
+}
+
+test "when two tabs hail at once, the sign lights in just one, and its answer stands" {
+  has_slept = each(false, true)
+  first = start_night("/?night=77")
+  second = if has_slept { start_apart() } else { start_night("/?night=77") }
+  first.click("Hail a taxi")
+  wait(250ms)
+  second.click("Hail a taxi")
+  wait(1250ms)
+  if has_slept { pass_on_saves(first, second) }
+  wait(1s)
+  expect is_lit(first) and not is_lit(second)
+  expect second.has_text(css(".briefing"), "This sign has lit in another tab.")
+  first.press("3")
+  if has_slept {
+    pass_on_saves(first, second)
+    second.click("Continue the night")
+  }
+
+  expect [first, second].all(tab => tab.is_visible("You read it! +856"))
 }
 
 // What the player has been shown of a night, going only by the screens.
