@@ -194,16 +194,18 @@ h1 span {
   font-size: 1.1rem;
 }
 
-.standing {
-  display: flex;
-  gap: 36px;
+.welcome.returning {
+  gap: clamp(6px, 2vh, 22px);
+  padding-top: clamp(6px, 2vh, 22px);
   text-align: center;
 }
 
-.forfeit {
-  color: var(--faint);
-  text-align: center;
+.standing {
+  display: flex;
+  gap: 36px;
 }
+
+.forfeit { color: var(--faint) }
 
 /* The dashboard, between the stage and the choices */
 

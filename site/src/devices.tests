@@ -92,3 +92,14 @@ test "random clicks and keys never break it" {
   watch_until(tab, 200ms)
   tab.run_random_steps(30)
 }
+
+test "on a phone, a night that was left can be seen and continued without scrolling" {
+  tab = start_night("/?night=1&beat=3000")
+  watch_until(tab, 200ms)
+  tab.reload()
+  for (width, height) in [(320, 568), (375, 553), (844, 390)] {
+    tab.resize(width, height)
+    boxes = tab.bounding_boxes(css("header, .progress, .score, .rivalry, .forfeit, .primary"))
+    expect boxes.size == 6 and boxes.all(box => box.y >= 0.0 and box.y + box.height <= F64(height))
+  }
+}
