@@ -35,12 +35,7 @@ view Page() {
     } else if game.phase == :finished {
       <Recap/>
     } else {
-      if game.replay is some(replay) {
-        // Another tab's result can take one replay's place, and the close-ups are drawn only once.
-        <Review key={game.night.index} replay={replay}/>
-      } else {
-        <Meter/>
-      }
+      if game.replay is some(replay) { <Review replay={replay}/> } else { <Meter/> }
       <Choices/>
     }
   </main>

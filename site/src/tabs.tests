@@ -1,6 +1,6 @@
 // Two tabs on one night. The first sign of night 77 is number 3.
 import random
-import test_tabs { BrowserTab, css, wait }
+import test_tabs { BrowserTab, TestColor, css, wait }
 import ./player { answer_signs, figure, open_game, standing, start_night, watch_until }
 
 with test_tabs
@@ -61,6 +61,20 @@ test "a tab that slept into the next round shows its study, and hails no taxi fo
   pass_on_saves(first, sleeper)
   sleeper.click("Hail a taxi")
   expect standing(sleeper) == ("2 of 6", "976") and sleeper.is_visible("Hail a taxi")
+}
+
+fn close_up(tab: BrowserTab) -> List<TestColor> {
+  List.filled_by(12, i => tab.color_at(css(".moment.clearest canvas"), F64(10 + 10 * i), 65))
+}
+
+test "a replay gives way to another tab's later one, close-ups and all" {
+  (first, second) = (start_night("/?night=77"), start_night("/?night=77"))
+  answer_signs(first, [3])
+  earlier = close_up(second)
+  watch_until(first, 200ms)
+  first.press("4")
+  expect standing(second) == ("2 of 6", "1,952")
+  expect close_up(second) == close_up(first) and close_up(second) != earlier
 }
 
 test "opening a tab scores nothing" {

@@ -35,7 +35,9 @@ pub view Review(replay: Replay) {
 // A close-up of the detail at one instant, which takes the replay there when it's pressed.
 view Moment(replay: Replay, at: Tick, label: Str, ...button) {
   <button class="moment plain" aria-pressed={game.frozen_at == at} on.click={game.freeze(at)} ...>
+    // Another tab's result can take this replay's place, and a canvas is drawn only once.
     <canvas
+      key="{game.night.index}/{replay.rival}/{at}"
       width="280"
       height="280"
       aria-hidden="true"
