@@ -11,17 +11,31 @@ It's written in Stet, whose pages are experimental. It needs Node 22.15 or later
 
 1. **Study the choices** for as long as you like, and then hail a taxi. The sign lights up as the taxi hits the water.
 2. **Click the sign that you see,** or press its number. Lulls drift across the puddle, so you can read a fragment at a time. More taxis come after 3, 7 and 12 seconds, and the one at 18 ends the round.
-3. **Watch the replay.** It freezes where the deciding detail was clearest, beside a close-up of when you answered. You can scrub through it.
+3. **Watch the replay.** It freezes where the deciding detail was clearest, beside a close-up of when you answered. You can scrub through it, and watch each wrong choice being struck out. Press a choice, or its number, to see the clue that rules it out.
 
-A night is six signs, with more choices and rougher water as it goes on. At the end you can copy a link that gives a friend the same night. Your best score stays in your browser.
+A night is six signs, with more choices and rougher water as it goes on. At the end you can set your score against par, open any sign's replay from the recap, and copy a link that gives a friend the same night. Your best score stays in your browser.
 
-The prize falls from 1,000 to 281. If a round runs out, "Next sign" does nothing for half a second, so that a late answer can't skip the replay.
+The prize falls from 1,000 to 281. For half a second after a round ends the choices do nothing, so that a late or double press can't move the replay. If the round ran out, nor does "Next sign".
+
+## Clues and par
+
+- **A clue** is a tube of the real sign that some choice lacks. It's read at the first instant by which it has stayed at least 75% clear for 0.20 s, so from 1.00 through 1.20 makes it read at 1.20. One that never does counts as read at 17.99 s.
+- **A wrong choice is ruled out** by the first clue to be read that it lacks. A tie goes to the sign's earlier tube. It's struck out while the replay is at or past that instant.
+- **The sign is readable** when the last wrong choice is ruled out. The round's **par** is the prize at that instant, and a night's par is the sum of its six. A right answer is compared with par, and a wrong one with the instant at which it was ruled out.
+- **Pressing a wrong choice** in a replay freezes it at that choice's instant, with the spotlight on its clue. Pressing the real sign does that for the last wrong choice. Scrubbing, a close-up or "Watch again" goes back to the deciding detail, which the close-ups and the graph never leave.
+- **A replay that's opened from the recap** has that sign's number and the night's final score. "Back to the summary" leaves it, and a reload does what it does at the summary.
+
+These three must always hold:
+
+- A round's par is the same for everyone, whatever they answered. Its readable instant is the first by which every wrong choice has been ruled out.
+- Nothing shows a round's clues or par until that round is scored.
+- Looking at a replay changes no result, score or best, nor anything that's remembered.
 
 ## Rules that the brief leaves open
 
 1. **A fresh taxi only holds the prize.** The prize goes by the calmest that the water has been so far. So an answer in the splash at 3 seconds earns 641, and one in calmer water at 2.5 earns 700.
-2. **The clearest instant may come after your answer.** The replay runs on to the first taxi after your answer, and further if the detail hadn't yet been 75% clear.
-3. **One detail decides, even when several differ.** It's the first tube of the real sign that your pick lacks, or that the most similar choice lacks if you were right or didn't answer.
+2. **The clearest instant may come after your answer.** The replay runs on to the first taxi after both your answer and the readable instant.
+3. **One detail decides, even when several differ.** It's the clue that ruled out your wrong pick. If you were right or didn't answer, it's the one that ruled out the last wrong choice, or the lowest-numbered of those in a tie.
 4. **A night outlasts a reload.** It has begun once its first sign has lit, and is finished once you press "Finish".
    - A reload keeps the tab's unfinished night. If no link named that night, the address notes it as `?playing=`.
    - A link opens the night that it names. Any other address opens the night last played if that's unfinished, and otherwise a new one. Opening a night doesn't count as playing it, but continuing does.
