@@ -3,8 +3,8 @@
 //
 //     stet build slow/every_night.stet && tmp/every_night
 import parallel
+import ../site/src/rules/clarity { clarity_at }
 import ../site/src/rules/night { NightNumber, Round, deal_round, last_night, rounds_in_a_night }
-import ../site/src/rules/replay { clarity_at }
 import ../site/src/rules/sign { Tube }
 import ../site/src/rules/traffic { last_splash }
 

@@ -1,8 +1,9 @@
 import ../water/mirror
+import ../water/ripples { Water }
 import ./night { Answer, NightNumber, Round, RoundIndex, deal_round }
-import ./puddle { pool_width }
-import ./samples { bar }
+import ./puddle { column_of, pool_width, row_of }
 import ./sign { Sign }
+import ./traffic { seconds_of }
 
 fn replay_of(round: Round, choice: Int, at: Tick) -> Replay {
   Replay(Outcome { round, answer: Answer { choice, at } })
@@ -49,25 +50,6 @@ test "whatever was picked, its deciding detail is readable before the last taxi"
 ) {
   replay = replay_of(deal_round(number, index), choice % 4, 1799)
   expect replay.percent_clear(replay.clearest) >= 85
-}
-
-test "clarity is measured from one end of a tube to the other" {
-  expect probes_along(bar(0, 5, length: 160))
-    == List.filled_by(16, i => Point { x: i16(100 * i), y: 50 })
-  corner = Point { x: 800, y: 0 }
-  bent = Tube { color: :pink, points: [Point { x: 0, y: 0 }, corner, Point { x: 800, y: -800 }] }
-  expect probes_along(bent)[7..10] == [Point { x: 700, y: 0 }, corner, Point { x: 800, y: -100 }]
-}
-
-test "a tube is wholly clear in still water, and half clear when it's thrown by 7 pixels" {
-  water = deal_round(1, 0).water
-  dot = bar(100, -60, length: 0)
-  expect clarity_at(dot, Water { ..water, strength: 0 }, 100) == full_clarity
-
-  // The dot is reflected at (580, 260), and the throw is in proportion to the water's strength.
-  shift = water.at(1.0).shift(580, 260)
-  strength = water.strength * 7.0 / shift.x.hypot(shift.y)
-  expect clarity_at(dot, Water { ..water, strength }, 100) is 4999 | 5000
 }
 
 // How far the painted detail is from its picture in still water.

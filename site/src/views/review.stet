@@ -2,7 +2,8 @@
 import browser
 import icons { Icon }
 import ../game
-import ../rules/replay { Replay, ended_at, full_clarity }
+import ../rules/clarity { full_clarity }
+import ../rules/replay { Replay, ended_at }
 import ../rules/traffic { Tick, seconds_of }
 import ../scene/frame { pen_of }
 import ../scene/painter { Scene }
