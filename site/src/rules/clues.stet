@@ -96,6 +96,10 @@ pub type Solution {
 pub fn Solution.new(round: Round) -> Solution {
   claim every ruling in result.rulings { is_first_against(ruling, round) }
 
+  claim every ruling in result.rulings {
+    clarity_at(ruling.clue.tube, round.water, ruling.clue.read_at) >= 7_500 or ruling.clue.read_at == 1799
+  }
+
   // Every wrong choice is ruled out, and the hanging sign never is.
   claim every choice in 0..round.puzzle.lineup.choices.size {
     (result.against(choice) is none) == (choice == round.puzzle.answer)
@@ -140,6 +144,9 @@ pub fn Solution.new(round: Round) -> Solution {
 pub fn Solution.against(self, choice: Int) -> Ruling? {
   @rulings.first_where(ruling => ruling.choice == choice)
 }
+
+// The ruling that explains a choice. For the hanging sign, that's the last.
+pub fn Solution.ruling_for(self, choice: Int) -> Ruling { @against(choice) else @last }
 
 pub fn Solution.readable_at(self) -> Tick { @last.clue.read_at }
 

@@ -1,6 +1,6 @@
 // The row of signs that the player chooses from. No value of these types can be unfair.
 import ./puddle { Puddle }
-import ./sign { Sign, Tube }
+import ./sign { Sign }
 
 // No choice is more than this many percent brighter than another.
 pub const glow_tolerance = 2
@@ -83,17 +83,4 @@ pub fn Puzzle.is_right(self, choice: Int) -> Bool {
   claim result == (@lineup.choices[choice] == @hanging())
 
   choice == @answer
-}
-
-// A tube that rules out a wrong choice: it hangs over the puddle, and that choice lacks it.
-pub fn Puzzle.tube_against(self, wrong: Int) -> Tube {
-  proved require 0 <= wrong < @lineup.choices.size and wrong != @answer
-  claim @hanging().tubes.has(result) and not @lineup.choices[wrong].tubes.has(result)
-  claim @lineup.puddle.reflects(result)
-
-  telling = @hanging().tubes_not_in(@lineup.choices[wrong])
-
-  // The lineup's first claim means that there's always one to give, so this can't panic.
-  prove not telling.is_empty()
-  telling[0]
 }

@@ -1,4 +1,5 @@
 import ./samples { bar, square_puddle }
+import ./sign { Tube }
 
 // This tube is too high on the sign for the puddle to reflect.
 const roof = bar(-100, -150, length: 160)
@@ -41,10 +42,9 @@ test "a sign may be two percent brighter or dimmer, and no more" {
   expect not is_admitted(sign_with(bar(0, 30, length: 36)))
 }
 
-test "only the hanging sign is right, and its own tube rules out the other" {
+test "only the hanging sign is right" {
   var lineup = lineup_of_one()
   expect lineup.admit(sign_with(bar(0, 30)))
   puzzle = Puzzle { lineup, answer: 1 }
   expect puzzle.is_right(1) and not puzzle.is_right(0)
-  expect puzzle.tube_against(0) == bar(0, 30)
 }

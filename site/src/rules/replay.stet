@@ -1,20 +1,25 @@
 // Looks back over a round, to find when its deciding detail was clearest.
-import ./clarity { clarities_of, clarity_at, full_clarity, readable }
-import ./lineup { Puzzle }
+import ./clarity { clarities_of, clarity_at, full_clarity }
+import ./clues { Solution }
 import ./night { Outcome }
 import ./sign { Tube }
 import ./traffic { Tick, last_splash, next_splash, splashes }
 
 pub type Replay {
   pub readonly outcome: Outcome,
-  // The deciding detail is the tube that tells the hanging sign from this wrong choice.
+  pub readonly solution: Solution,
+  // The deciding detail is the clue that ruled out this wrong choice.
   pub readonly rival: Int,
   pub readonly detail: Tube,
   // The detail's clarity at each tick, from the first taxi until the one that ends the replay.
   pub readonly clarities: List<Int>,
   pub readonly clearest: Tick,
 }
+  // The clues and the par go by the round alone, whatever was answered.
+  claim identical(@solution, Solution(@outcome.round))
   claim @clearest < @clarities.size and ended_at(@outcome) < @clarities.size <= last_splash
+  // It can be scrubbed to the instant at which any choice is ruled out.
+  claim every ruling in @solution.rulings { ruling.clue.read_at < @clarities.size }
   claim every clarity in @clarities { clarity <= @clarities[@clearest] }
   // The clarities are those of this detail, in the water that the player saw.
   claim every tick, clarity in @clarities {
@@ -30,67 +35,33 @@ pub fn Replay.new(outcome: Outcome) -> Replay {
   claim puzzle.hanging().tubes.has(result.detail) and puzzle.lineup.puddle.reflects(result.detail)
   claim not puzzle.lineup.choices[result.rival].tubes.has(result.detail)
 
-  // A player who was wrong is shown a tube that would have put them right.
+  // A player who was wrong is shown the clue that would have put them right, and anyone else the
+  // one that left a single choice.
   claim if outcome.answer is some(given) and given.choice != puzzle.answer {
     result.rival == given.choice
+      and result.solution.against(given.choice)?.clue.tube == result.detail
   } else {
-    // Anyone else is shown one that the most similar choice lacks.
-    every choice in 0..puzzle.lineup.choices.size {
-      choice == puzzle.answer or lacks(puzzle, result.rival) <= lacks(puzzle, choice)
-    }
+    result.rival == result.solution.last.choice and result.detail == result.solution.last.clue.tube
   }
 
-  // It ends as a taxi hits: the first by which the player had answered and could have read it.
+  // It ends as a taxi hits: the first after both the answer and the readable instant.
   spec end = result.clarities.size
   claim end == last_splash or splashes.has(end)
   claim every splash in splashes {
-    if ended_at(outcome) < splash < end {
-      every tick in 0..splash { result.clarities[tick] < 7_500 }
-    }
+    not (ended_at(outcome) < splash < end and result.solution.readable_at() < splash)
   }
 
-  rival = rival_in(outcome)
-  detail = outcome.round.puzzle.tube_against(rival)
+  solution = Solution(outcome.round)
+  deciding = solution.ruling_for(outcome.answer?.choice else outcome.round.puzzle.answer)
+  (rival, detail) = (deciding.choice, deciding.clue.tube)
   var clarities = clarities_of(detail, outcome.round.water)
-
-  // The replay stops at the first taxi after the answer, unless the detail hadn't been readable
-  // yet.
-  first_readable = clarities.find_where(clarity => clarity >= readable) else (last_splash - 1)
-  clarities.truncate(next_splash(max(ended_at(outcome), first_readable)))
-  Replay { outcome, rival, detail, clarities, clearest: position_of_peak(clarities) }
-}
-
-// How many of the hanging sign's tubes a choice lacks.
-spec fn lacks(puzzle: Puzzle, choice: Int) -> Int {
-  require 0 <= choice < puzzle.lineup.choices.size
-
-  puzzle.hanging().tubes.count(tube => not puzzle.lineup.choices[choice].tubes.has(tube))
+  prove clarities[deciding.clue.read_at] >= 7_500 or deciding.clue.read_at == 1799
+  clarities.truncate(next_splash(max(ended_at(outcome), solution.readable_at())))
+  Replay { outcome, solution, rival, detail, clarities, clearest: position_of_peak(clarities) }
 }
 
 // When the player answered, or the last tick if they never did.
 pub fn ended_at(outcome: Outcome) -> Tick { outcome.answer?.at else (last_splash - 1) }
-
-// The wrong sign that was picked, or else the one that was most like the hanging sign.
-fn rival_in(outcome: Outcome) -> Int {
-  puzzle = outcome.round.puzzle
-  if outcome.answer is some(given) and given.choice != puzzle.answer { return given.choice }
-
-  var nearest = if puzzle.answer == 0 { 1 } else { 0 }
-  for choice in 0..puzzle.lineup.choices.size {
-    if choice != puzzle.answer and differences(puzzle, choice) < differences(puzzle, nearest) {
-      nearest = choice
-    }
-  }
-
-  nearest
-}
-
-fn differences(puzzle: Puzzle, choice: Int) -> Int {
-  proved require 0 <= choice < puzzle.lineup.choices.size
-  claim result == lacks(puzzle, choice)
-
-  puzzle.hanging().tubes_not_in(puzzle.lineup.choices[choice]).size
-}
 
 // Of several equal peaks, this is the first.
 fn position_of_peak(values: [Int]) -> Int {
