@@ -13,6 +13,7 @@
   --amber: #ffc247;
   --green: #5dff9b;
   --red: #ff7468;
+  --par: #cdb4ff;
   --radius: 12px;
   --font-size: 16px;
 }
@@ -365,17 +366,22 @@ h1 span {
 .verdict {
   grid-area: verdict;
   justify-self: center;
-  padding: 10px 24px 12px;
+  padding: 0.4em 1.5em 0.5em;
   border: 1px solid var(--edge);
   border-radius: var(--radius);
   background: rgb(7 7 14 / 0.86);
+  /* It has to fit above the reflection. */
+  font-size: clamp(0.85rem, 2.1vh, 1rem);
+  line-height: 1.35;
   text-align: center;
 }
 
 .verdict h2 {
   color: var(--red);
-  font-size: 1.5rem;
+  font-size: 1.5em;
 }
+
+.verdict .par { color: var(--par) }
 
 .verdict.right h2 { color: var(--green) }
 
@@ -547,10 +553,11 @@ button.secondary {
   .verdict {
     padding: 0;
     border: 0;
-    font-size: 0.9rem;
+    font-size: clamp(0.8rem, 1.9vh, 0.9rem);
+    line-height: 1.25;
   }
 
-  .verdict h2 { font-size: 1.25rem }
+  .verdict h2 { font-size: 1.35em }
 
   .moment {
     grid-template-columns: minmax(0, 62px) 1fr;

@@ -48,6 +48,7 @@ test "the verdict and the timeline compare that instant with the answer" {
   expect tab.texts(css(".verdict > *")) == [
     "Not that one",
     "The deciding detail was the violet diamond. It was clearest at 7.59 s, and you answered 0.61 s later.",
+    "Readable at 6.93 s, for a par of 528. Your pick was ruled out at 6.93 s.",
   ]
   expect tab.texts(css(".moment .figure > *"))
     == ["Clearest", "7.59 s", "99% clear", "You answered", "8.20 s", "45% clear"]

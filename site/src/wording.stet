@@ -23,6 +23,28 @@ fn timing(clearest: Int, answered: Int?) -> Text {
   "you answered {stopwatch(clearest - at)} before that"
 }
 
+pub fn par_verdict(replay: Replay) -> Text {
+  (outcome, solution) = (replay.outcome, replay.solution)
+  par =
+    "Readable at {stopwatch(solution.readable_at())}, for a par of {solution.par().with_commas()}."
+  answer = outcome.answer else return par
+  match solution.against(answer.choice) {
+    some(ruling) => "{par} {against_clue(answer.at, ruling.clue.read_at)}"
+    none => "{par} {against_par(outcome.points(), solution.par())}"
+  }
+}
+
+fn against_clue(answered: Int, ruled_out: Int) -> Text {
+  if answered >= ruled_out { return "Your pick was ruled out at {stopwatch(ruled_out)}." }
+  "Too soon: your pick wasn't ruled out until {stopwatch(ruled_out)}."
+}
+
+pub fn against_par(points: Int, par: Int) -> Text {
+  if points == par { return "You matched par." }
+  if points > par { return "You beat par by {(points - par).with_commas()}." }
+  "You were {(par - points).with_commas()} short of par."
+}
+
 pub table rank(score: Int) -> Str {
   0..=1499    => "Soaked to the socks"
   1500..=2799 => "Window shopper"

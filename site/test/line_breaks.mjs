@@ -44,8 +44,8 @@ const errors = await withChromium(process.env.SITE, async openTab => {
   await watch(tab)
   await expectWholeTimes(tab, 1)
   await click(tab, ".choice:nth-child(2)")
-  assert.match((await find(tab, ".verdict")).text, /clearest at 2\.82\ss,/)
-  await expectWholeTimes(tab, 4)
+  assert.match((await find(tab, ".verdict")).text, /clearest at 2\.66\ss,/)
+  await expectWholeTimes(tab, 6)
 
   // These answers are right. The first comes after the clearest instant, and the rest before it.
   for (const [i, choice] of [4, 3, 4, 4, 5].entries()) {
@@ -54,7 +54,7 @@ const errors = await withChromium(process.env.SITE, async openTab => {
     if (i === 0) await showFrames(tab, Array(13).fill(500))
     await click(tab, `.choice:nth-child(${choice})`)
     await find(tab, ".verdict")
-    await expectWholeTimes(tab, 4)
+    await expectWholeTimes(tab, 5)
   }
 
   await click(tab, ".replaying .primary")

@@ -8,7 +8,7 @@ import ../rules/traffic { Tick, seconds_of }
 import ../scene/frame { pen_of }
 import ../scene/painter { Scene }
 import ../scene/spotlight { draw_close_up }
-import ../wording { comparison, headline, stopwatch }
+import ../wording { comparison, headline, par_verdict, stopwatch }
 
 pub view Review(replay: Replay) {
   live ending = if replay.outcome.answer is none { "Last chance" } else { "You answered" }
@@ -17,6 +17,7 @@ pub view Review(replay: Replay) {
     <div id="verdict" class="verdict" class.right={replay.outcome.is_right()}>
       <h2>{headline(replay.outcome)}</h2>
       <p>"The deciding detail was the "<b>{replay.detail_name()}</b>". {comparison(replay)}"</p>
+      <p class="par">{par_verdict(replay)}</p>
     </div>
     <Moment replay={replay} at={replay.clearest} label="Clearest" class="clearest"/>
     <Moment replay={replay} at={ended_at(replay.outcome)} label={@ending} class="ended"/>

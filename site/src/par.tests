@@ -1,0 +1,72 @@
+// Clues and par, as a player meets them. Night 77's right choices are 3, 4, 3, 4, 4 and 5.
+import test_tabs { BrowserTab, css, wait }
+import ./player { answer_signs, start_night, watch_until }
+
+with test_tabs
+
+fn verdict(tab: BrowserTab) -> List<Text> { tab.texts(css(".verdict > *")) }
+
+// Leaves the replay of the last of these answers up. The others are given at 0.2 seconds.
+fn replay_after(signs: [Int], time: Duration, night: Int = 77) -> BrowserTab {
+  tab = start_night("/?night={night}")
+  answer_signs(tab, signs[..signs.size - 1])
+  watch_until(tab, time)
+  tab.press("{signs[signs.size - 1]}")
+  tab
+}
+
+test "a quick right answer beats par" {
+  expect verdict(replay_after([3], 200ms)) == [
+    "You read it! +976",
+    "The deciding detail was the amber fin. It was clearest at 2.82 s, and you answered 2.62 s before that.",
+    "Readable at 2.60 s, for a par of 688. You beat par by 288.",
+  ]
+}
+
+test "a slow one falls short of the same par" {
+  expect verdict(replay_after([3], 3200ms)) == [
+    "You read it! +641",
+    "The deciding detail was the amber fin. It was clearest at 3.73 s, and you answered 0.53 s before that.",
+    "Readable at 2.60 s, for a par of 688. You were 47 short of par.",
+  ]
+}
+
+test "a wrong answer came too soon, or missed its clue" {
+  (time, judged) = each(
+    (1200ms, "Too soon: your pick wasn't ruled out until 1.77 s."),
+    (2200ms, "Your pick was ruled out at 1.77 s."),
+  )
+  lines = verdict(replay_after([1], time))
+  expect lines[1].starts_with(
+    "The deciding detail was the green stripe. It was clearest at 2.66 s,"
+  )
+  expect lines[2] == "Readable at 2.60 s, for a par of 688. {judged}"
+}
+
+test "an answer that's sooner than the readable instant may only match par" {
+  expect verdict(replay_after([3, 4], 3200ms))[2]
+    == "Readable at 5.16 s, for a par of 641. You matched par."
+}
+
+test "a round that runs out has a par, and nothing to compare with it" {
+  tab = start_night("/?night=77")
+  answer_signs(tab, [3])
+  watch_until(tab, 18200ms)
+  expect verdict(tab)[1..] == [
+    "The deciding detail was the violet crown. It was clearest at 11.34 s, and you didn't answer.",
+    "Readable at 5.16 s, for a par of 641.",
+  ]
+}
+
+test "after a lucky guess, the replay runs on until the sign was readable" {
+  tab = replay_after([3, 4, 3], 200ms)
+  wait(2s)
+  expect (tab.attribute("Replay time", "max"), tab.value("Replay time")) == (some("1199"), "1100")
+  expect tab.texts(css(".verdict b")) == ["cyan curl of steam"]
+}
+
+test "a sign whose clue never stays clear is readable at the last instant" {
+  set_time_limit(120s)
+  tab = replay_after([1, 1, 1, 1, 1, 1], 200ms, night: 66074)
+  expect verdict(tab)[2] == "Readable at 17.99 s, for a par of 281. You beat par by 695."
+}
