@@ -350,6 +350,7 @@ h1 span {
 
 .clearest { --mark: var(--cyan) }
 .ended { --mark: var(--amber) }
+.readable { --mark: var(--par) }
 
 .review {
   position: relative;
@@ -419,27 +420,38 @@ h1 span {
 
 .marker {
   position: absolute;
+  inset-block: 0;
+  border-left: 2px solid var(--mark);
+  translate: -50%;
+}
+
+/* Another line shows through this one when they're at the same instant. */
+.marker.readable { border-left-style: dashed }
+
+/* A label is centered on its line, but never leaves its own stretch of the track. */
+.label {
+  --from: 0%;
+  --to: 100%;
+  --width: 9ch;
+  --other-width: 4ch;
+
+  position: absolute;
+  top: 100%;
+  left: clamp(var(--from), var(--at) - var(--width) / 2, var(--to) - var(--width));
+  width: var(--width);
   color: var(--mark);
   font-size: 0.75rem;
   font-weight: 700;
   line-height: 18px;
-  translate: -50%;
+  text-align: center;
 }
 
-.marker.clearest { bottom: 100% }
-.marker.ended { top: 100% }
+.label.clearest { top: auto; bottom: 100% }
+.label.ended { --width: 4ch; --other-width: 9ch }
 
-.marker::after {
-  position: absolute;
-  left: calc(50% - 1px);
-  width: 2px;
-  height: var(--track-height);
-  background: var(--mark);
-  content: "";
-}
-
-.marker.clearest::after { top: 100% }
-.marker.ended::after { bottom: 100% }
+/* The two below the graph divide it between them. */
+.label.first { --to: clamp(var(--width), var(--between), 100% - var(--other-width)) }
+.label.second { --from: clamp(var(--other-width), var(--between), 100% - var(--width)) }
 
 .playhead {
   position: absolute;

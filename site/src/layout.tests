@@ -1,6 +1,6 @@
 // Where the puddle and the choices fall on the screen, in windows of every shape.
 import test_tabs { BoundingBox, BrowserTab, css }
-import ./player { open_game, watch_until }
+import ./player { answer_signs, open_game, start_night, watch_until }
 import ./rules/night { deal_round }
 import ./rules/sign { Sign }
 
@@ -104,6 +104,33 @@ test "all that a round needs fits any window at once, and so does all that its r
   expect windows_too_small_for(tab, ".dashboard, .choice") == []
   tab.press("1")
   expect windows_too_small_for(tab, ".verdict, .moment, .moment *, .dashboard") == []
+}
+
+fn windows_with_a_covered_label(tab: BrowserTab) -> List<(Int, Int)> {
+  windows.filter(((width, height)) => {
+    tab.resize(width, height)
+    labels = tab.bounding_boxes(css(".label"))
+    boxes = labels + tab.bounding_boxes(css("button"))
+    labels.size != 3 or labels.any(label => boxes.count(box => box.overlaps(label)) != 1)
+  })
+}
+
+test "none of the timeline's labels covers another, or a button" {
+  set_time_limit(300s)
+
+  // The sign is readable at 2.60 seconds, which is near the end of its replay.
+  tab = start_night("/?night=77")
+  watch_until(tab, each(200ms, 2450ms, 2950ms, 17950ms))
+  tab.press("3")
+  expect windows_with_a_covered_label(tab) == []
+}
+
+test "the labels stay apart when the round ends at the instant that it's readable" {
+  set_time_limit(300s)
+  tab = start_night("/?night=66074")
+  answer_signs(tab, [1, 1, 1, 1, 1])
+  watch_until(tab, 18200ms)
+  expect windows_with_a_covered_label(tab) == []
 }
 
 // Each tube has to be where it would be if the sign were upright, unstretched and wholly in view.

@@ -70,3 +70,13 @@ test "a sign whose clue never stays clear is readable at the last instant" {
   tab = replay_after([1, 1, 1, 1, 1, 1], 200ms, night: 66074)
   expect verdict(tab)[2] == "Readable at 17.99 s, for a par of 281. You beat par by 695."
 }
+
+test "the timeline marks the readable instant" {
+  tab = replay_after([3], 3200ms)
+  expect tab.texts(css(".label")) == ["Clearest", "You", "Readable"]
+
+  // That's 2.60 seconds of 6.99.
+  expect tab.attribute(css(".marker.readable"), "style") == "left: 37.2%;"
+  [line, label] = tab.bounding_boxes(css(".readable")) else panic("there's one of each")
+  expect label.x < line.x < label.x + label.width
+}

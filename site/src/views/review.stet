@@ -62,17 +62,18 @@ view Moment(replay: Replay, at: Tick, label: Str, ...button) {
 view Timeline(replay: Replay) {
   live last = replay.clarities.size - 1
   live outline = outline_of(replay.clarities)
+  live ended = percent_along(replay, ended_at(replay.outcome))
+  live readable = percent_along(replay, replay.solution.readable_at())
 
-  <div class="track">
+  <div class="track" style.--between="{(@ended + @readable) / 2.0}%">
     <svg viewBox="0 0 {@last} {full_clarity}" preserveAspectRatio="none" aria-hidden="true">
       <polygon class="clarity" points={@outline}/>
     </svg>
-    <span class="marker clearest" style.left="{percent_along(replay, replay.clearest)}%">
-      "Clearest"
-    </span>
-    <span class="marker ended" style.left="{percent_along(replay, ended_at(replay.outcome))}%">
+    <Marker kind="clearest" percent={percent_along(replay, replay.clearest)}>"Clearest"</Marker>
+    <Marker kind={if @ended <= @readable { "ended first" } else { "ended second" }} percent={@ended}>
       if replay.outcome.answer is none { "End" } else { "You" }
-    </span>
+    </Marker>
+    <Marker kind={if @ended <= @readable { "readable second" } else { "readable first" }} percent={@readable}>"Readable"</Marker>
     <span class="playhead" style.left="{percent_along(replay, game.shown_tick)}%"></span>
     <input
       type="range"
@@ -84,6 +85,12 @@ view Timeline(replay: Replay) {
       on.input={game.freeze(value)}
     />
   </div>
+}
+
+// A line across the graph, and a label that's as near to it as there's room for.
+view Marker(kind: Literal, percent: F64, children: view()) {
+  <span class="marker {kind}" style.left="{percent}%"></span>
+  <span class="label {kind}" style.--at="{percent}%">children()</span>
 }
 
 fn percent_along(replay: Replay, tick: Tick) -> F64 {
