@@ -278,7 +278,7 @@ h1 span {
   border-radius: var(--radius);
   background: var(--panel);
   opacity: 1;
-  transition: border-color 0.15s, opacity 0.3s;
+  transition: border-color 0.15s;
 }
 
 .choice:enabled { border-color: #5b5b8c }
@@ -299,7 +299,6 @@ h1 span {
   font-size: 0.85rem;
 }
 
-.choice.passed-over { opacity: 0.45 }
 .choice.hanging { --mark: var(--green) }
 .choice.mistaken { --mark: var(--red) }
 
@@ -308,7 +307,37 @@ h1 span {
   box-shadow: 0 0 0 1px var(--mark);
 }
 
+/* When a choice is ruled out is written above its picture, so that it hides no tube. */
+.is-reviewing .choice { padding-block: 16px 4px }
+
+.out {
+  position: absolute;
+  inset: 2px 0 auto;
+  color: var(--ink);
+  font-size: 0.75rem;
+  line-height: 14px;
+  text-align: center;
+  white-space: nowrap;
+}
+
+.struck .out { color: var(--red) }
+.struck .sign { opacity: 0.6 }
+
+/* The stroke is thin and isn't neon, so that it can't hide a tube or pass for one. */
+.struck::after {
+  position: absolute;
+  inset: 16px 4px 4px;
+  background: linear-gradient(
+    to top left,
+    transparent calc(50% - 1.5px),
+    var(--ink) calc(50% - 0.5px) calc(50% + 0.5px),
+    transparent calc(50% + 1.5px)
+  );
+  content: "";
+}
+
 .tag {
+  z-index: 1;
   position: absolute;
   bottom: -10px;
   left: 50%;

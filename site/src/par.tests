@@ -6,6 +6,15 @@ with test_tabs
 
 fn verdict(tab: BrowserTab) -> List<Text> { tab.texts(css(".verdict > *")) }
 
+fn outs(tab: BrowserTab) -> List<Text> {
+  List.filled_by(
+    tab.count(css(".choice")),
+    i => tab.texts(css(".choice:nth-child({i + 1}) .out")).join("|"),
+  )
+}
+
+fn struck(tab: BrowserTab) -> List<Text> { tab.texts(css(".struck kbd")) }
+
 // Leaves the replay of the last of these answers up. The others are given at 0.2 seconds.
 fn replay_after(signs: [Int], time: Duration, night: Int = 77) -> BrowserTab {
   tab = start_night("/?night={night}")
@@ -44,8 +53,9 @@ test "a wrong answer came too soon, or missed its clue" {
 }
 
 test "an answer that's sooner than the readable instant may only match par" {
-  expect verdict(replay_after([3, 4], 3200ms))[2]
-    == "Readable at 5.16 s, for a par of 641. You matched par."
+  tab = replay_after([3, 4], 3200ms)
+  expect verdict(tab)[2] == "Readable at 5.16 s, for a par of 641. You matched par."
+  expect outs(tab) == ["Out at 5.09 s", "Out at 5.16 s", "Out at 2.70 s", ""]
 }
 
 test "a round that runs out has a par, and nothing to compare with it" {
@@ -63,12 +73,14 @@ test "after a lucky guess, the replay runs on until the sign was readable" {
   wait(2s)
   expect (tab.attribute("Replay time", "max"), tab.value("Replay time")) == (some("1199"), "1100")
   expect tab.texts(css(".verdict b")) == ["cyan curl of steam"]
+  expect outs(tab) == ["Out at 10.73 s", "Out at 6.33 s", "", "Out at 10.73 s", "Out at 6.33 s"]
 }
 
 test "a sign whose clue never stays clear is readable at the last instant" {
   set_time_limit(120s)
   tab = replay_after([1, 1, 1, 1, 1, 1], 200ms, night: 66074)
   expect verdict(tab)[2] == "Readable at 17.99 s, for a par of 281. You beat par by 695."
+  expect outs(tab)[4] == "Out at 17.99 s"
 }
 
 test "the timeline marks the readable instant" {
@@ -79,4 +91,22 @@ test "the timeline marks the readable instant" {
   expect tab.attribute(css(".marker.readable"), "style") == "left: 37.2%;"
   [line, label] = tab.bounding_boxes(css(".readable")) else panic("there's one of each")
   expect label.x < line.x < label.x + label.width
+}
+
+test "scrubbing shows the row narrowing to one, and widening again" {
+  tab = replay_after([3], 200ms)
+  expect outs(tab) == ["Out at 1.77 s", "Out at 1.77 s", "", "Out at 2.60 s"]
+  for (tick, signs) in [(176, ""), (177, "1 2"), (259, "1 2"), (260, "1 2 4"), (0, "")] {
+    tab.type("Replay time", "{tick}")
+    expect struck(tab).join(" ") == signs
+  }
+}
+
+test "choices are struck out as the replay rolls, the player's own pick included" {
+  tab = replay_after([4], 200ms)
+  expect tab.value("Replay time") == "162" and struck(tab) == []
+  wait(500ms)
+  expect struck(tab) == ["1", "2"]
+  wait(2s)
+  expect struck(tab) == ["1", "2", "4"] and tab.texts(css(".struck .tag")) == ["Your pick"]
 }

@@ -82,7 +82,7 @@ test "the sign is dark however long you study, and until the first taxi hits the
 
     wait(250ms)
     expect is_sign_alight(tab) and tab.is_enabled("Sign 1")
-    expect tab.count(css(".hanging, .mistaken, .passed-over, .marked, .tag")) == 0
+    expect tab.count(css(".hanging, .mistaken, .struck, .out, .marked, .tag, .par, .readable")) == 0
     tab.click("Sign 1")
     tab.click("Next sign")
   }

@@ -45,7 +45,7 @@ const errors = await withChromium(process.env.SITE, async openTab => {
   await expectWholeTimes(tab, 1)
   await click(tab, ".choice:nth-child(2)")
   assert.match((await find(tab, ".verdict")).text, /clearest at 2\.66\ss,/)
-  await expectWholeTimes(tab, 6)
+  await expectWholeTimes(tab, 9)
 
   // These answers are right. The first comes after the clearest instant, and the rest before it.
   for (const [i, choice] of [4, 3, 4, 4, 5].entries()) {
@@ -54,7 +54,9 @@ const errors = await withChromium(process.env.SITE, async openTab => {
     if (i === 0) await showFrames(tab, Array(13).fill(500))
     await click(tab, `.choice:nth-child(${choice})`)
     await find(tab, ".verdict")
-    await expectWholeTimes(tab, 5)
+
+    // Besides the verdict's and the close-ups' five, each wrong choice has one.
+    await expectWholeTimes(tab, 5 + [3, 4, 4, 5, 5][i])
   }
 
   await click(tab, ".replaying .primary")

@@ -1,6 +1,7 @@
 // The row of signs to choose from.
 import ../game
 import ../rules/sign { Tube }
+import ../wording { stopwatch }
 import ./sign_picture { SignPicture }
 
 pub view Choices() {
@@ -12,15 +13,18 @@ pub view Choices() {
     for i, sign in @puzzle.lineup.choices key i {
       is_hanging = @is_revealed and i == @puzzle.answer
       is_picked = @picked == i
+      out_at = game.replay?.solution.against(i)?.clue.read_at
       <button
         class="choice plain"
         class.hanging={is_hanging}
         class.mistaken={is_picked and not is_hanging}
-        class.passed-over={@is_revealed and not is_picked and not is_hanging}
+        class.struck={out_at is some(at) and game.shown_tick >= at}
         disabled={game.now is none}
         aria-label="Sign {i + 1}"
+        aria-describedby={if out_at is none { none } else { out_id(i) }}
         on.click={game.choose(i)}
       >
+        if out_at is some(at) { <span id={out_id(i)} class="out">"Out at {stopwatch(at)}"</span> }
         <SignPicture sign={sign} marked={marked_tubes(i)}/>
         <kbd>"{i + 1}"</kbd>
         if is_hanging {
@@ -32,6 +36,8 @@ pub view Choices() {
     }
   </div>
 }
+
+fn out_id(choice: Int) -> HtmlName { "out-{choice}" }
 
 // In the replay, the hanging sign marks the deciding detail, and its rival marks where it's wrong.
 fn marked_tubes(choice: Int) -> List<Tube> {
