@@ -281,9 +281,9 @@ h1 span {
   transition: border-color 0.15s;
 }
 
-.choice:enabled { border-color: #5b5b8c }
+.choice:where(:enabled) { border-color: #5b5b8c }
 
-.choice:enabled:hover {
+.choice:where(:enabled):hover {
   border-color: var(--ink);
   background: #17172b;
 }
@@ -301,6 +301,8 @@ h1 span {
 
 .choice.hanging { --mark: var(--green) }
 .choice.mistaken { --mark: var(--red) }
+
+.choice.examined { background: #26264a }
 
 .choice:is(.hanging, .mistaken) {
   border-color: var(--mark);
@@ -507,6 +509,15 @@ h1 span {
   cursor: ew-resize;
 }
 
+.caption {
+  padding: 0 12px 4px;
+  font-size: clamp(0.8rem, 1.9vh, 1rem);
+  line-height: 1.25;
+  text-align: center;
+}
+
+.hint { color: var(--faint) }
+
 /* The end of a night */
 
 .is-finished { grid-template-rows: auto minmax(340px, 1fr) auto }
@@ -677,7 +688,7 @@ button.secondary {
 /* A short, wide window has no room for the verdict below the puddle, so it goes beside it. */
 @media (height < 620px) and (aspect-ratio >= 5 / 4) {
   .is-reviewing { grid-template: auto 1fr auto auto / minmax(0, 1fr) min(62%, 26rem) }
-  .is-reviewing > :is(header, .dashboard, .choices) { grid-column: 1 / -1 }
+  .is-reviewing > :is(header, .dashboard, .caption, .choices) { grid-column: 1 / -1 }
   .review { grid-area: 2 / 2; align-self: center }
 }
 

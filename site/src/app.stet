@@ -22,7 +22,11 @@ view Page() {
 
   <main
     class="game dark is-{game.phase.name}"
-    on.keydown={if @listener.press(event, @number_keys) is some(choice) { game.choose(choice) }}
+    on.keydown={
+      // The key that gave the answer may still be held down.
+      if event.repeat and game.phase == :reviewing { return }
+      if @listener.press(event, @number_keys) is some(choice) { game.choose(choice) }
+    }
   >
     <Header/>
     <div class="stage">

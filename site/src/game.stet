@@ -3,6 +3,7 @@ import storage
 import ./challenge { keep_in_address, linked_night, own_night }
 import ./memory { journal_key, recall }
 import ./rules/clock { has_run_out, is_lit, tick_at }
+import ./rules/clues { Ruling }
 import ./rules/night { Answer, NightNumber, last_night, rounds_in_a_night }
 import ./rules/progress { Progress, Step }
 import ./rules/replay { Replay }
@@ -45,6 +46,12 @@ pub live replay: Replay? = if @phase == :reviewing {
 pub var frozen_at: Tick? = none
 pub live shown_tick: Tick = tick_at(@clock) else 0
 
+// A choice that's been pressed in the replay takes the spotlight from the deciding detail.
+pub var examined: Int? = none
+pub live spotlit: Ruling? = @replay.map(shown => shown.solution.ruling_for(@examined else shown.rival))
+
+pub live can_choose = @now is not none or (@phase == :reviewing and not hold_choices.running)
+
 // A round's sign is dark until it's being timed, and its answer is shown only once it's been
 // scored.
 tested claim if @phase == :studying { not is_lit(@clock) }
@@ -73,6 +80,7 @@ task remember_own_night {
 
 // Goes to the screen for a night's stage.
 fn show(take progress: Progress) {
+  if progress.answers.size > @progress.answers.size { hold_choices() }
   @progress = progress
   match @progress.stage {
     :studying | :lit => show_dark_street(:studying)
@@ -138,6 +146,8 @@ pub fn hail_taxi() {
 }
 
 pub fn choose(choice: Int) {
+  if @phase == :reviewing { return examine(choice) }
+
   // A press that's made in the dark stays unheard, even if the sign was due to light by then.
   if @now is none { return }
   advance(timekeeper.overdue_seconds())
@@ -164,13 +174,22 @@ fn save_best() {
 
 pub fn rewind() {
   reviewed = @replay else return
+  @examined = none
   @frozen_at = none
   @clock = max(seconds_of(reviewed.clearest) - run_up, 0.0)
 }
 
 pub fn freeze(at: Tick) {
+  @examined = none
   @frozen_at = at
   @clock = seconds_of(at)
+}
+
+fn examine(choice: Int) {
+  if not @can_choose { return }
+  reviewed = @replay else return
+  freeze(reviewed.solution.ruling_for(choice).clue.read_at)
+  @examined = choice
 }
 
 pub fn move_on() {
@@ -220,6 +239,13 @@ fn run_round(seconds: F64) {
 
 // An answer that's just too late may land on "Next sign", so that does nothing while this runs.
 action hold_replay() {
+  restart if running
+
+  await sleep(500ms)
+}
+
+// A late or a double press would move the replay, so the choices do nothing as a round ends.
+action hold_choices() {
   restart if running
 
   await sleep(500ms)

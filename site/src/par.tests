@@ -1,6 +1,6 @@
 // Clues and par, as a player meets them. Night 77's right choices are 3, 4, 3, 4, 4 and 5.
 import test_tabs { BrowserTab, css, wait }
-import ./player { answer_signs, start_night, watch_until }
+import ./player { answer_signs, replay_after, start_night, watch_until }
 
 with test_tabs
 
@@ -14,15 +14,6 @@ fn outs(tab: BrowserTab) -> List<Text> {
 }
 
 fn struck(tab: BrowserTab) -> List<Text> { tab.texts(css(".struck kbd")) }
-
-// Leaves the replay of the last of these answers up. The others are given at 0.2 seconds.
-fn replay_after(signs: [Int], time: Duration, night: Int = 77) -> BrowserTab {
-  tab = start_night("/?night={night}")
-  answer_signs(tab, signs[..signs.size - 1])
-  watch_until(tab, time)
-  tab.press("{signs[signs.size - 1]}")
-  tab
-}
 
 test "a quick right answer beats par" {
   expect verdict(replay_after([3], 200ms)) == [

@@ -35,6 +35,15 @@ pub fn answer_signs(tab: BrowserTab, signs: [Int], time: Duration = 200ms) {
   }
 }
 
+// Leaves the replay of the last of these answers up. The others are given at 0.2 seconds.
+pub fn replay_after(signs: [Int], time: Duration, night: Int = 77) -> BrowserTab {
+  tab = start_night("/?night={night}")
+  answer_signs(tab, signs[..signs.size - 1])
+  watch_until(tab, time)
+  tab.press("{signs[signs.size - 1]}")
+  tab
+}
+
 // These two give a sign's number, as the page shows it.
 pub fn right_sign(index: RoundIndex) -> Int { deal_round(1, index).puzzle.answer + 1 }
 pub fn wrong_sign(index: RoundIndex) -> Int { right_sign(index) % 4 + 1 }

@@ -111,7 +111,7 @@ test "when two tabs hail at once, the sign lights in just one, and its answer st
 // What the player has been shown of a night, going only by the screens.
 type Witness { lit_signs: Set<Text> = Set(), replays: Map<Text, List<Text>> = Map() }
 
-fn is_lit(tab: BrowserTab) -> Bool { tab.count(css(".choice:enabled")) > 0 }
+fn is_lit(tab: BrowserTab) -> Bool { tab.count(css(".is-watching .choice:enabled")) > 0 }
 
 fn Witness.look_at(edit self, tab: BrowserTab, was_lit: Bool) {
   sign = figure(tab, "progress")

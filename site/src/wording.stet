@@ -1,4 +1,5 @@
 // The sentences that tell the player how they did.
+import ./rules/clues { Ruling }
 import ./rules/night { Outcome }
 import ./rules/replay { Replay }
 import ./rules/traffic { seconds_of }
@@ -43,6 +44,10 @@ pub fn against_par(points: Int, par: Int) -> Text {
   if points == par { return "You matched par." }
   if points > par { return "You beat par by {(points - par).with_commas()}." }
   "You were {(par - points).with_commas()} short of par."
+}
+
+pub fn explanation(replay: Replay, ruling: Ruling) -> Text {
+  "The {replay.name_of(ruling.clue.tube)} rules out sign {ruling.choice + 1}."
 }
 
 pub table rank(score: Int) -> Str {

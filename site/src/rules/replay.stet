@@ -78,8 +78,10 @@ fn position_of_peak(values: [Int]) -> Int {
 
 pub fn Replay.percent_clear(self, tick: Tick) -> Int { @clarities[tick] * 100 / full_clarity }
 
+pub fn Replay.detail_name(self) -> Text { @name_of(@detail) }
+
 // Such as "amber star".
-pub fn Replay.detail_name(self) -> Text {
-  name = @outcome.round.design.name_of(@detail) else panic("only details differ")
-  "{@detail.color.name} {name}"
+pub fn Replay.name_of(self, clue: Tube) -> Text {
+  name = @outcome.round.design.name_of(clue) else panic("only details differ")
+  "{clue.color.name} {name}"
 }

@@ -18,8 +18,9 @@ pub view Choices() {
         class="choice plain"
         class.hanging={is_hanging}
         class.mistaken={is_picked and not is_hanging}
+        class.examined={game.examined is not none and game.spotlit?.choice == i}
         class.struck={out_at is some(at) and game.shown_tick >= at}
-        disabled={game.now is none}
+        disabled={not game.can_choose}
         aria-label="Sign {i + 1}"
         aria-describedby={if out_at is none { none } else { out_id(i) }}
         on.click={game.choose(i)}
@@ -39,11 +40,12 @@ pub view Choices() {
 
 fn out_id(choice: Int) -> HtmlName { "out-{choice}" }
 
-// In the replay, the hanging sign marks the deciding detail, and its rival marks where it's wrong.
+// In the replay, the hanging sign marks the clue that's in the spotlight, and the choice that it
+// rules out marks where it's wrong.
 fn marked_tubes(choice: Int) -> List<Tube> {
-  replay = game.replay else return []
-  puzzle = replay.outcome.round.puzzle
-  if choice == puzzle.answer { return [replay.detail] }
-  if choice != replay.rival { return [] }
+  ruling = game.spotlit else return []
+  puzzle = game.night.round.puzzle
+  if choice == puzzle.answer { return [ruling.clue.tube] }
+  if choice != ruling.choice { return [] }
   puzzle.lineup.choices[choice].tubes_not_in(puzzle.hanging())
 }

@@ -8,7 +8,7 @@ import ../rules/traffic { Tick, seconds_of }
 import ../scene/frame { pen_of }
 import ../scene/painter { Scene }
 import ../scene/spotlight { draw_close_up }
-import ../wording { comparison, headline, par_verdict, stopwatch }
+import ../wording { comparison, explanation, headline, par_verdict, stopwatch }
 
 pub view Review(replay: Replay) {
   live ending = if replay.outcome.answer is none { "Last chance" } else { "You answered" }
@@ -32,11 +32,17 @@ pub view Review(replay: Replay) {
       if game.night.is_over() { "Finish" } else { "Next sign" }
     </button>
   </div>
+  <p class="caption">
+    if game.examined is none { <span class="hint">"Press a sign to see its clue."</span> }
+    <span role="status">
+      if game.examined is not none and game.spotlit is some(ruling) { {explanation(replay, ruling)} }
+    </span>
+  </p>
 }
 
 // A close-up of the detail at one instant, which takes the replay there when it's pressed.
 view Moment(replay: Replay, at: Tick, label: Str, ...button) {
-  <button class="moment plain" aria-pressed={game.frozen_at == at} on.click={game.freeze(at)} ...>
+  <button class="moment plain" aria-pressed={game.frozen_at == at and game.examined is none} on.click={game.freeze(at)} ...>
     // Another tab's result can take this replay's place, and a canvas is drawn only once.
     <canvas
       key="{game.night.index}/{replay.rival}/{at}"

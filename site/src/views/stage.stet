@@ -28,9 +28,9 @@ fn animate(canvas: HTMLCanvasElement, scene: Scene) {
   pen.scale(sharpness, sharpness)
   painter = Painter(scene)
   loop {
-    (clock, phase) = (game.clock, game.phase)
+    (clock, phase, examined) = (game.clock, game.phase, game.examined)
     painter.draw(pen, clock)
-    if game.replay is some(replay) { draw_spotlight(pen, replay.detail) }
-    await until game.clock != clock or game.phase != phase
+    if game.spotlit is some(ruling) { draw_spotlight(pen, ruling.clue.tube) }
+    await until game.clock != clock or game.phase != phase or game.examined != examined
   }
 }

@@ -1,0 +1,116 @@
+// Pressing the choices in a replay. Night 77's right choices are 3, 4, 3, 4, 4 and 5.
+import test_tabs { BrowserTab, TestColor, css, wait }
+import ./player { figure, open_game, replay_after, start_night, street_color, watch_until }
+import ./rules/clues { Solution }
+import ./rules/night { RoundIndex, deal_round }
+
+with test_tabs
+
+const green = "rgb(60 255 120)"
+const amber = "rgb(255 168 36)"
+
+// Where the replay is, what it says of a choice, and the color that's marked on the real sign.
+fn shown(tab: BrowserTab) -> (Text, Text, Text) {
+  said = tab.texts(css(".caption [role=status]")).join("")
+  (tab.value("Replay time"), said, tab.attribute(css(".hanging .marked"), "stroke") else "")
+}
+
+// Whether the spotlight's white ring is round the clue that rules out this sign.
+fn is_clue_ringed(tab: BrowserTab, index: RoundIndex, sign: Int) -> Bool {
+  points = Solution(deal_round(77, index)).ruling_for(sign - 1).clue.tube.points
+  xs = points.map(point => 720 + Int(point.x) / 10).sorted()
+  ys = points.map(point => 360 - Int(point.y) / 10).sorted()
+  (left, right) = (F64(xs[0]), F64(xs[xs.size - 1]))
+  (top, bottom) = (F64(ys[0]), F64(ys[ys.size - 1]))
+  radius = max((right - left).hypot(bottom - top) / 2.0 + 12.0, 50.0)
+  [-radius, radius].all(across => any nudge in -2..=2 {
+    color = street_color(tab, (left + right) / 2.0 + across + F64(nudge), (top + bottom) / 2.0)
+    min(color.r, min(color.g, color.b)) > 200
+  })
+}
+
+fn close_ups(tab: BrowserTab) -> List<TestColor> {
+  ["clearest", "ended"].flat_map(moment => {
+    List.filled_by(6, i => tab.color_at(css(".moment.{moment} canvas"), F64(20 + 18 * i), 65))
+  })
+}
+
+test "pressing a choice shows its clue, and leaves the rest of the replay alone" {
+  set_time_limit(120s)
+  tab = replay_after([3], 200ms)
+  (pictures, graph) = (close_ups(tab), tab.attribute(css(".clarity"), "points"))
+  (words, saved) = (tab.texts(css(".verdict, .moment")), tab.stored(:local, "nights"))
+  wait(250ms)
+  tab.press("1")
+  expect shown(tab) == ("180", "", amber)
+  wait(1s)
+  tab.press("1")
+  wait(2s)
+  expect shown(tab) == ("177", "The green stripe rules out sign 1.", green)
+  expect is_clue_ringed(tab, 0, 1) and not is_clue_ringed(tab, 0, 4)
+  expect tab.texts(css(".choice:has(.marked) kbd")) == ["1", "3"]
+  expect close_ups(tab) == pictures and tab.attribute(css(".clarity"), "points") == graph
+  expect tab.texts(css(".verdict, .moment")) == words
+
+  tab.click("Sign 2")
+  expect shown(tab) == ("177", "The green stripe rules out sign 2.", green)
+  tab.click("Sign 3")
+  expect shown(tab) == ("260", "The amber fin rules out sign 4.", amber)
+  expect is_clue_ringed(tab, 0, 4) and tab.texts(css(".examined kbd")) == ["4"]
+  expect figure(tab, "score") == "976" and tab.stored(:local, "nights") == saved
+}
+
+test "scrubbing, a close-up or watching again goes back to the deciding detail" {
+  tab = replay_after([3], 200ms)
+  wait(1s)
+  for (control, tick) in [
+    ("input", "100"), (".moment.clearest", "282"), (".moment.ended", "20"),
+    (".replaying .ghost", "162"),
+  ] {
+    tab.press("1")
+    expect shown(tab).2 == green
+    if control == "input" { tab.type("Replay time", tick) } else { tab.click(css(control)) }
+    expect shown(tab) == (tick, "", amber) and is_clue_ringed(tab, 0, 4)
+  }
+}
+
+test "the real sign stands for the last wrong choice, and not for the player's pick" {
+  tab = replay_after([3, 4, each(2, 3)], 200ms)
+  wait(1s)
+  tab.press("3")
+  expect (shown(tab).0, shown(tab).1) == ("1073", "The cyan curl of steam rules out sign 1.")
+  tab.press("6")
+  expect shown(tab).0 == "1073"
+  tab.click("Next sign")
+  watch_until(tab, 200ms)
+  tab.press("4")
+  expect shown(tab).1 == ""
+}
+
+test "the choices do nothing for half a second, however the round ends" {
+  set_time_limit(120s)
+  (tab, ending) = (start_night("/?night=77"), each("answer", "last taxi", "reload", "other tab"))
+  watch_until(tab, if ending == "last taxi" { 18200ms } else { 200ms })
+  if ending == "answer" { tab.click("Sign 2") }
+  if ending == "reload" {
+    tab.reload()
+    tab.click("Continue the night")
+  }
+
+  if ending == "other tab" { open_game("/?night=77").click("Continue the night") }
+  wait(490ms)
+  tab.press("1")
+  expect shown(tab).1 == "" and tab.is_disabled("Sign 1")
+  wait(20ms)
+  tab.click("Sign 1")
+  expect shown(tab).1 == "The green stripe rules out sign 1."
+}
+
+test "an answer's key that's held down doesn't move the replay" {
+  tab = start_night("/?night=77")
+  watch_until(tab, 200ms)
+  tab.key_down("3")
+  wait(2s)
+  tab.key_repeat("3")
+  expect shown(tab) == ("282", "", amber)
+}
