@@ -413,7 +413,7 @@ h1 span {
   font-size: 1.5em;
 }
 
-.verdict .par { color: var(--par) }
+.game .par { color: var(--par) }
 
 .verdict.right h2 { color: var(--green) }
 
@@ -588,6 +588,7 @@ button.secondary {
 }
 
 .recap span { color: var(--faint) }
+.recap small { font-size: inherit }
 .recap b { color: var(--green) }
 .missed b { color: var(--red) }
 .missed .sign { opacity: 0.35 }

@@ -3,7 +3,7 @@ import storage
 import ./challenge { keep_in_address, linked_night, own_night }
 import ./memory { journal_key, recall }
 import ./rules/clock { has_run_out, is_lit, tick_at }
-import ./rules/clues { Ruling }
+import ./rules/clues { Ruling, pars_in }
 import ./rules/night { Answer, NightNumber, last_night, rounds_in_a_night }
 import ./rules/progress { Progress, Step }
 import ./rules/replay { Replay }
@@ -17,6 +17,8 @@ pub type Phase = title | studying | watching | reviewing | finished
 pub var progress = recall().night_to_open(linked_night(), own_night(), any_night())
 pub live night = @progress.night()
 pub var phase: Phase = if @progress.stage == :finished { :finished } else { :title }
+
+pub live pars: List<Int> = if @progress.stage == :finished { pars_in(@night) } else { [] }
 
 // This tab doesn't show a sign that lit in another.
 pub live is_lit_elsewhere = @phase == :studying and @progress.stage == :lit

@@ -1,7 +1,7 @@
 // How a round's sign could have been pieced together, and the par that comes of it.
 import ../water/ripples { Water }
 import ./clarity { clarity_at, readable }
-import ./night { Round }
+import ./night { Night, Round, deal_round }
 import ./sign { Tube }
 import ./traffic { Tick, last_splash, prize }
 
@@ -151,3 +151,11 @@ pub fn Solution.ruling_for(self, choice: Int) -> Ruling { @against(choice) else 
 pub fn Solution.readable_at(self) -> Tick { @last.clue.read_at }
 
 pub fn Solution.par(self) -> Int { prize(@readable_at()) }
+
+// The par of each round that's been scored, and of no other. It goes by the night's number alone.
+pub fn pars_in(night: Night) -> List<Int> {
+  claim result.size == night.outcomes.size
+  claim every i, par in result { par == prize(Solution(deal_round(night.number, i)).readable_at()) }
+
+  night.outcomes.map(outcome => Solution(outcome.round).par())
+}

@@ -2,11 +2,12 @@
 import ../challenge { link_to, score_to_beat }
 import ../game
 import ../rules/night { Outcome }
-import ../wording { against_friend, rank, stopwatch }
+import ../wording { against_friend, against_par, rank, stopwatch }
 import ./sign_picture { SignPicture }
 
 pub view Summary() {
   live score = game.night.score()
+  live par = game.pars.sum()
   live signs_read = game.night.outcomes.count(outcome => outcome.is_right())
 
   <section class="briefing summary">
@@ -20,6 +21,7 @@ pub view Summary() {
         "Your best is {game.best.with_commas()}."
       }
     </p>
+    <p class="par">"Par was {@par.with_commas()}. {against_par(@score, @par)}"</p>
     if score_to_beat(game.night.number) is some(theirs) {
       <p class="rivalry">{against_friend(@score, theirs)}</p>
     }
@@ -57,6 +59,7 @@ pub view Recap() {
         <SignPicture sign={outcome.round.puzzle.hanging()}/>
         <span>{outcome.round.design.name}</span>
         <b>{result_of(outcome)}</b>
+        if game.pars.get(i) is some(par) { <small class="par">"Par {par.with_commas()}"</small> }
       </li>
     }
   </ol>
