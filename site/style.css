@@ -577,8 +577,13 @@ button.secondary {
 
 .recap li {
   display: grid;
-  align-content: start;
   margin: 0;
+}
+
+.recap button {
+  display: grid;
+  grid-template-columns: minmax(0, 1fr);
+  align-content: start;
   padding: 6px 6px 10px;
   border: 1px solid var(--edge);
   border-radius: var(--radius);
@@ -587,6 +592,7 @@ button.secondary {
   text-align: center;
 }
 
+.recap button:hover { border-color: var(--ink) }
 .recap span { color: var(--faint) }
 .recap small { font-size: inherit }
 .recap b { color: var(--green) }
@@ -638,8 +644,17 @@ button.secondary {
   .welcome b { font-size: 1rem }
   .prize b { font-size: 1.6rem }
   .track { --track-height: 28px }
-  .replaying { grid-template-columns: auto 1fr auto }
+  .replaying { grid-template-columns: auto 1fr auto; gap: 10px }
   .replaying button.primary { padding-inline: 16px }
+
+  /* On one line, it would leave no room for the timeline. */
+  .replaying button.back {
+    width: 7.5em;
+    padding: 6px 8px;
+    font-size: 0.8rem;
+    line-height: 1.25;
+    white-space: normal;
+  }
 
   .choices {
     flex-wrap: wrap;
@@ -663,7 +678,7 @@ button.secondary {
     padding: 0 12px;
   }
 
-  .recap li {
+  .recap button {
     padding-inline: 2px;
     font-size: 0.75rem;
   }

@@ -13,7 +13,7 @@ import ./views/welcome { Welcome }
 
 const config = site.Config { base: "./", wasm: ["site/src/water/mirror"] }
 
-live number_keys = List.filled_by(game.night.round.puzzle.lineup.choices.size, i => {
+live number_keys = List.filled_by(game.round.puzzle.lineup.choices.size, i => {
   shortcuts.Command { id: Int(i), label: "Choose sign {i + 1}", keys: "{i + 1}" }
 })
 

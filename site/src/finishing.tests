@@ -44,7 +44,7 @@ test "a night ends with its score, and how each sign went" {
     "+856 at 1.20 s", "Misread at 0.20 s", "Too late", "+586 at 6.45 s", "+946 at 0.45 s",
     "+641 at 3.20 s",
   ]
-  expect tab.texts(css(".recap li:first-child > span")) == ["Midnight Ramen"]
+  expect tab.texts(css(".recap li:first-child span")) == ["Midnight Ramen"]
   expect tab.texts(css(".summary h2, .total, .tally"))
     == ["Night owl", "3,029", "You read 4 of 6 signs. That's your best night yet."]
   expect tab.count(css(".rivalry")) == 0

@@ -4,7 +4,7 @@ import ./challenge { keep_in_address, linked_night, own_night }
 import ./memory { journal_key, recall }
 import ./rules/clock { has_run_out, is_lit, tick_at }
 import ./rules/clues { Ruling, pars_in }
-import ./rules/night { Answer, NightNumber, last_night, rounds_in_a_night }
+import ./rules/night { Answer, NightNumber, RoundIndex, last_night, rounds_in_a_night }
 import ./rules/progress { Progress, Step }
 import ./rules/replay { Replay }
 import ./rules/traffic { Tick, last_splash, seconds_of }
@@ -17,6 +17,14 @@ pub type Phase = title | studying | watching | reviewing | finished
 pub var progress = recall().night_to_open(linked_night(), own_night(), any_night())
 pub live night = @progress.night()
 pub var phase: Phase = if @progress.stage == :finished { :finished } else { :title }
+
+// The sign that was last opened from the recap.
+pub var recapped: RoundIndex? = none
+pub live is_recapping = @phase == :reviewing and @progress.stage == :finished
+
+// The round that's on the screen.
+pub live index: RoundIndex = if @is_recapping and @recapped is some(opened) { opened } else { @night.index }
+pub live round = @night.outcomes.get(@index)?.round else @night.round
 
 pub live pars: List<Int> = if @progress.stage == :finished { pars_in(@night) } else { [] }
 
@@ -39,7 +47,7 @@ pub var clock = if @phase == :title { title_opening } else { long_before }
 pub live now: Tick? = if @phase == :watching { tick_at(@clock) } else { none }
 
 pub live replay: Replay? = if @phase == :reviewing {
-  @night.outcomes.last().map(outcome => Replay(outcome))
+  @night.outcomes.get(@index).map(outcome => Replay(outcome))
 } else {
   none
 }
@@ -59,7 +67,9 @@ pub live can_choose = @now is not none or (@phase == :reviewing and not hold_cho
 tested claim if @phase == :studying { not is_lit(@clock) }
 tested claim if @phase == :watching { is_lit(@clock) == (@progress.stage == :lit) }
 tested claim if @phase != :title { @night.is_settled() == (@phase is :reviewing | :finished) }
-tested claim (@phase == :finished) == (@progress.stage == :finished)
+tested claim (@phase == :finished or @recapped is not none) == (@progress.stage == :finished)
+tested claim if @recapped is not none { @phase is :reviewing | :finished }
+tested claim if not @night.is_settled() { @replay is none and @spotlit is none and @pars.is_empty() }
 
 // The replay shows this many seconds before it freezes, in slow motion.
 const run_up = 1.2
@@ -84,6 +94,7 @@ task remember_own_night {
 fn show(take progress: Progress) {
   if progress.answers.size > @progress.answers.size { hold_choices() }
   @progress = progress
+  @recapped = none
   match @progress.stage {
     :studying | :lit => show_dark_street(:studying)
     :reviewing => show_replay()
@@ -175,6 +186,8 @@ fn save_best() {
 }
 
 pub fn rewind() {
+  claim never uses Storage
+
   reviewed = @replay else return
   @examined = none
   @frozen_at = none
@@ -182,12 +195,16 @@ pub fn rewind() {
 }
 
 pub fn freeze(at: Tick) {
+  claim never uses Storage
+
   @examined = none
   @frozen_at = at
   @clock = seconds_of(at)
 }
 
 fn examine(choice: Int) {
+  claim never uses Storage
+
   if not @can_choose { return }
   reviewed = @replay else return
   freeze(reviewed.solution.ruling_for(choice).clue.read_at)
@@ -199,6 +216,19 @@ pub fn move_on() {
   @is_new_best = take_step(:move_on)
     and @phase == :finished
     and (@best_night.value, @best) == (@night.number, @night.score())
+}
+
+pub fn open_from_recap(opened: RoundIndex) {
+  claim never uses Storage
+
+  @recapped = opened
+  show_replay()
+}
+
+pub fn return_to_summary() {
+  claim never uses Storage
+
+  show_dark_street(:finished)
 }
 
 pub fn start_another_night() {
@@ -254,6 +284,8 @@ action hold_choices() {
 }
 
 fn roll_replay(seconds: F64) {
+  claim never uses Storage
+
   reviewed = @replay else return
   if @frozen_at is not none { return }
   @clock += seconds

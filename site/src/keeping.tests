@@ -52,7 +52,7 @@ test "a reload returns to the study or the replay, and a sign that was left lit 
   expect tab.is_visible("The last taxi beat you to it") and standing(tab) == ("2 of 6", "976")
   tab.click("Next sign")
   answer_signs(tab, [3, 4, 4, 5])
-  expect tab.texts(css(".recap li:nth-child(2) > :is(span, b)")) == ["The Blue Cat", "Too late"]
+  expect tab.texts(css(".recap li:nth-child(2) :is(span, b)")) == ["The Blue Cat", "Too late"]
 }
 
 test "a reload keeps the night that came after a link's, and so does the plain address" {

@@ -1,7 +1,9 @@
 // Par in the summary, and the replays that its recap opens. Night 77's right choices are 3, 4, 3,
 // 4, 4 and 5.
-import test_tabs { BrowserTab, css }
-import ./player { answer_signs, open_game, start_night }
+import test_tabs { BrowserTab, TestColor, css, wait }
+import ./player {
+  answer_signs, open_game, replay_after, standing, start_night, street_color, watch_until,
+}
 
 with test_tabs
 
@@ -23,6 +25,12 @@ fn open_old_save(address: Str) -> BrowserTab {
   tab
 }
 
+fn open_sign(tab: BrowserTab, sign: Int) { tab.click(css(".recap li:nth-child({sign}) button")) }
+
+fn saves(tab: BrowserTab) -> List<(Text, Text?)> {
+  tab.stored_keys(:local).map(key => (key, tab.stored(:local, key)))
+}
+
 test "the summary sets the score against the sum of the six pars" {
   set_time_limit(120s)
   tab = finish_rightly()
@@ -34,4 +42,95 @@ test "a night that was saved before there were pars has the same one" {
   tab = open_old_save("/?night=77")
   expect tab.texts(css(".total, .summary .par"))
     == ["0", "Par was 3,293. You were 3,293 short of par."]
+}
+
+// The words, the choices' details, and a row of the puddle once the replay has frozen.
+fn look_at_replay(tab: BrowserTab) -> (List<Text>, List<Text?>, List<TestColor>) {
+  wait(2s)
+  details = List.filled_by(
+    tab.count(css(".choice")),
+    i => tab.attribute(css(".choice:nth-child({i + 1}) .tube:last-child .glass"), "points"),
+  )
+  water = List.filled_by(20, i => street_color(tab, F64(440 + 28 * i), 400))
+  (tab.texts(css(".verdict, .moment, .choice")), details, water)
+}
+
+test "a sign in the recap opens its own replay, and nothing there changes the night" {
+  set_time_limit(180s)
+  tab = replay_after([3], 3200ms)
+  tab.click("Next sign")
+  watch_until(tab, 3200ms)
+  tab.press("4")
+  first_seen = look_at_replay(tab)
+  tab.click("Next sign")
+  answer_signs(tab, [3, 4, 4, 5], 3200ms)
+  (summary, saved, address) = (tab.screen(), saves(tab), tab.address())
+  expect summary.contains("That's your best night yet.")
+
+  tab.click(css(".recap span", text: "The Blue Cat"))
+  expect standing(tab) == ("2 of 6", "3,846") and look_at_replay(tab) == first_seen
+  expect tab.texts(css(".primary")) == ["Back to the summary"]
+  tab.press("3")
+  expect tab.value("Replay time") == "270"
+
+  // The last round had a sixth choice, but this one hasn't.
+  tab.press("6")
+  expect tab.value("Replay time") == "270"
+  tab.click("Watch again")
+  tab.click("Back to the summary")
+  expect (tab.screen(), saves(tab), tab.address()) == (summary, saved, address)
+}
+
+test "an old night's replay has its clues, and looking at it doesn't count as playing it" {
+  tab = open_old_save("/?night=77")
+  saved = saves(tab)
+  open_sign(tab, 1)
+  expect tab.texts(css(".verdict .par"))
+    == ["Readable at 2.60 s, for a par of 688. Too soon: your pick wasn't ruled out until 1.77 s."]
+  expect tab.texts(css(".mistaken kbd")) == ["1"]
+  tab.reload()
+  expect tab.texts(css(".total")) == ["0"] and saves(tab) == saved
+  tab.visit("/")
+  expect tab.is_visible("Continue the night") and standing(tab) == ("2 of 6", "0")
+}
+
+test "the recap works by keyboard, which comes back to the sign that it opened" {
+  tab = open_old_save("/?night=77")
+  expect tab.is_focused("Play another night")
+  for _ in 0..7 { tab.press("tab") }
+  tab.press("enter")
+  expect standing(tab) == ("6 of 6", "0") and tab.is_focused("Back to the summary")
+  tab.press("enter")
+  expect tab.is_focused(css(".recap li:nth-child(6) button"))
+  tab.press("shift+tab")
+  tab.press("space")
+  expect standing(tab) == ("5 of 6", "0")
+}
+
+test "a replay from the recap outlasts another tab's play, and isn't carried into the next night" {
+  tab = open_old_save("/?night=77")
+  open_sign(tab, 3)
+  other = open_game("/?night=1")
+  other.click("Continue the night")
+  answer_signs(other, [1])
+  expect standing(tab) == ("3 of 6", "0")
+  tab.click("Back to the summary")
+  tab.click("Play another night")
+  watch_until(tab, 200ms)
+  expect tab.count(css(".out, .par, .readable, .marked")) == 0
+  tab.press("1")
+  expect standing(tab).0 == "1 of 6" and tab.texts(css(".primary")) == ["Next sign"]
+}
+
+test "on a phone, a replay that's opened from far down the recap shows its puddle" {
+  tab = open_old_save("/?night=77")
+  tab.resize(320, 480)
+  open_sign(tab, 6)
+  expect tab.bounding_box(css("header")).y == 0.0
+}
+
+test "a double click on a sign in the recap only opens its replay" {
+  tab = open_old_save("/?night=77")
+  tab.double_click(css(".recap li:nth-child({each(1, 3, 6)}) button"))
+  expect tab.is_visible("Back to the summary") and tab.is_visible("Press a sign to see its clue.")
 }

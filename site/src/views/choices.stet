@@ -5,9 +5,9 @@ import ../wording { stopwatch }
 import ./sign_picture { SignPicture }
 
 pub view Choices() {
-  live puzzle = game.night.round.puzzle
+  live puzzle = game.round.puzzle
   live is_revealed = game.phase == :reviewing
-  live picked = if @is_revealed { game.night.outcomes.last()?.answer?.choice } else { none }
+  live picked = game.replay?.outcome.answer?.choice
 
   <div class="choices" role="group" aria-label="Signs">
     for i, sign in @puzzle.lineup.choices key i {
@@ -44,7 +44,7 @@ fn out_id(choice: Int) -> HtmlName { "out-{choice}" }
 // rules out marks where it's wrong.
 fn marked_tubes(choice: Int) -> List<Tube> {
   ruling = game.spotlit else return []
-  puzzle = game.night.round.puzzle
+  puzzle = game.round.puzzle
   if choice == puzzle.answer { return [ruling.clue.tube] }
   if choice != ruling.choice { return [] }
   puzzle.lineup.choices[choice].tubes_not_in(puzzle.hanging())

@@ -28,9 +28,16 @@ pub view Review(replay: Replay) {
       <span class="wide-only">"Watch again"</span>
     </button>
     <Timeline replay={replay}/>
-    <button class="primary" autofocus aria-describedby="verdict" on.click={game.move_on()}>
-      if game.night.is_over() { "Finish" } else { "Next sign" }
-    </button>
+    if game.is_recapping {
+      // The recap may have been scrolled to, which would leave the puddle out of sight.
+      <button class="primary back" autofocus aria-describedby="verdict" on.mount={Window.scroll("html", 0, 0)} on.click={game.return_to_summary()}>
+        "Back to the summary"
+      </button>
+    } else {
+      <button class="primary" autofocus aria-describedby="verdict" on.click={game.move_on()}>
+        if game.night.is_over() { "Finish" } else { "Next sign" }
+      </button>
+    }
   </div>
   <p class="caption">
     if game.examined is none { <span class="hint">"Press a sign to see its clue."</span> }
@@ -45,7 +52,7 @@ view Moment(replay: Replay, at: Tick, label: Str, ...button) {
   <button class="moment plain" aria-pressed={game.frozen_at == at and game.examined is none} on.click={game.freeze(at)} ...>
     // Another tab's result can take this replay's place, and a canvas is drawn only once.
     <canvas
-      key="{game.night.index}/{replay.rival}/{at}"
+      key="{game.index}/{replay.rival}/{at}"
       width="280"
       height="280"
       aria-hidden="true"

@@ -11,11 +11,11 @@ pub view Street() {
 
   <canvas
     class="street"
-    key={if @is_title { "title" } else { "{game.night.number}/{game.night.index}" }}
+    key={if @is_title { "title" } else { "{game.night.number}/{game.index}" }}
     role="img"
     aria-label="A neon sign's upside-down reflection in a puddle"
     on.mount={
-      await animate(element, if @is_title { title_scene() } else { Scene.of(game.night.round) })
+      await animate(element, if @is_title { title_scene() } else { Scene.of(game.round) })
     }
   ></canvas>
 }

@@ -44,7 +44,7 @@ view Buttons() {
   }
 
   <div class="row">
-    <button class="primary" autofocus on.click={game.start_another_night()}>
+    <button class="primary" autofocus={game.recapped is none} on.click={game.start_another_night()}>
       "Play another night"
     </button>
     <button class="secondary" on.click={copy_link()}>"Challenge a friend"</button>
@@ -56,10 +56,12 @@ pub view Recap() {
   <ol class="recap" aria-label="Tonight's signs">
     for i, outcome in game.night.outcomes key i {
       <li class.missed={not outcome.is_right()}>
-        <SignPicture sign={outcome.round.puzzle.hanging()}/>
-        <span>{outcome.round.design.name}</span>
-        <b>{result_of(outcome)}</b>
-        if game.pars.get(i) is some(par) { <small class="par">"Par {par.with_commas()}"</small> }
+        <button class="plain" autofocus={game.recapped == i} on.click={game.open_from_recap(i)}>
+          <SignPicture sign={outcome.round.puzzle.hanging()}/>
+          <span>{outcome.round.design.name}</span>
+          <b>{result_of(outcome)}</b>
+          if game.pars.get(i) is some(par) { <small class="par">"Par {par.with_commas()}"</small> }
+        </button>
       </li>
     }
   </ol>
