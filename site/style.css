@@ -302,7 +302,7 @@ h1 span {
 .choice.hanging { --mark: var(--green) }
 .choice.mistaken { --mark: var(--red) }
 
-.choice.examined { background: #26264a }
+.choice.examined { background: #1f1f3d }
 
 .choice:is(.hanging, .mistaken) {
   border-color: var(--mark);
@@ -323,14 +323,14 @@ h1 span {
 }
 
 .struck .out { color: var(--red) }
-.struck .sign { opacity: 0.6 }
+.struck:not(.examined) .sign { opacity: 0.7 }
 
 /* The stroke is thin and isn't neon, so that it can't hide a tube or pass for one. */
 .struck::after {
   position: absolute;
   inset: 16px 4px 4px;
   background: linear-gradient(
-    to top left,
+    to top right,
     transparent calc(50% - 1.5px),
     var(--ink) calc(50% - 0.5px) calc(50% + 0.5px),
     transparent calc(50% + 1.5px)
@@ -444,7 +444,7 @@ h1 span {
   font-size: 0.85rem;
 }
 
-.replaying { grid-template-columns: auto 1fr auto }
+.replaying { grid-template-columns: auto 1fr auto; min-height: 0; padding-block: 2px 0 }
 .replaying .track { margin-block: 18px }
 .clarity { fill: #454a8c }
 .replaying .track > svg { background: var(--panel) }
@@ -511,7 +511,7 @@ h1 span {
 
 .caption {
   padding: 0 12px 4px;
-  font-size: clamp(0.8rem, 1.9vh, 1rem);
+  font-size: clamp(0.8rem, min(1.9vh, 3.6vw), 1rem);
   line-height: 1.25;
   text-align: center;
 }
@@ -523,7 +523,7 @@ h1 span {
 .is-finished { grid-template-rows: auto minmax(340px, 1fr) auto }
 
 .summary {
-  inset-block-start: 26%;
+  inset-block-start: 18%;
   gap: 8px;
 }
 
@@ -584,6 +584,7 @@ button.secondary {
   display: grid;
   grid-template-columns: minmax(0, 1fr);
   align-content: start;
+  gap: 0;
   padding: 6px 6px 10px;
   border: 1px solid var(--edge);
   border-radius: var(--radius);
@@ -667,9 +668,10 @@ button.secondary {
     padding: 2px;
   }
 
-  .is-reviewing .choice { flex-basis: calc((100% - 16px) / 3) }
+  .is-reviewing .choice { flex-basis: min((100% - 16px) / 3, 21vh); padding-block: 14px 0 }
   .choice kbd { display: none }
-  .summary { inset-block-start: 22% }
+  .out { font-size: 0.7rem }
+  .summary { inset-block-start: 12%; font-size: 0.9rem }
   .summary .row button { padding-inline: 14px; font-size: 0.9rem }
 
   .recap {
@@ -682,6 +684,17 @@ button.secondary {
     padding-inline: 2px;
     font-size: 0.75rem;
   }
+}
+
+/* The summary's lines and buttons wrap on the narrowest phones. */
+@media (width < 390px) {
+  .is-finished { grid-template-rows: auto minmax(380px, 1fr) auto }
+  .summary { inset-block-start: 0 }
+}
+
+/* Where it lets the timeline and every choice be seen together, the stage gives way further. */
+@media (height >= 600px) {
+  .is-reviewing { grid-template-rows: auto minmax(150px, 1fr) }
 }
 
 /* A short phone has no room for a third row of choices. */
@@ -699,13 +712,24 @@ button.secondary {
   .choices { flex-wrap: nowrap }
   .choice kbd { display: none }
   .choice { flex: 0 1 36vh; padding: 2px }
+  .is-reviewing .choice { flex: 0 1 31vh; padding-block: 14px 0 }
+  .moment { grid-template-columns: minmax(0, 46px) 1fr; gap: 6px; padding: 3px }
+  .replaying { padding-block: 0 }
+  .caption { padding-bottom: 2px }
 }
 
 /* A short, wide window has no room for the verdict below the puddle, so it goes beside it. */
 @media (height < 620px) and (aspect-ratio >= 5 / 4) {
-  .is-reviewing { grid-template: auto 1fr auto auto / minmax(0, 1fr) min(62%, 26rem) }
+  .is-reviewing { grid-template: auto minmax(130px, 1fr) auto auto / minmax(0, 1fr) min(62%, 40rem) }
   .is-reviewing > :is(header, .dashboard, .caption, .choices) { grid-column: 1 / -1 }
-  .review { grid-area: 2 / 2; align-self: center }
+
+  .review {
+    grid-area: 2 / 2;
+    align-self: center;
+    gap: 4px 8px;
+    max-width: none;
+    padding: 0 8px 2px 4px;
+  }
 }
 
 @media (prefers-reduced-motion: reduce) {

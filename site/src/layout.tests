@@ -1,6 +1,6 @@
 // Where the puddle and the choices fall on the screen, in windows of every shape.
-import test_tabs { BoundingBox, BrowserTab, css }
-import ./player { answer_signs, open_game, start_night, watch_until }
+import test_tabs { BoundingBox, BrowserTab, css, wait }
+import ./player { answer_signs, open_game, replay_after, start_night, watch_until }
 import ./rules/night { deal_round }
 import ./rules/sign { Sign }
 
@@ -106,8 +106,57 @@ test "all that a round needs fits any window at once, and so does all that its r
   expect windows_too_small_for(tab, ".verdict, .moment, .moment *, .dashboard") == []
 }
 
+test "so does a replay from the recap, with its longer button and a clue's caption" {
+  set_time_limit(300s)
+  tab = start_night("/?night=77")
+  answer_signs(tab, [1, 1, 1, 1, 1, 1])
+
+  // This round has the night's longest verdict.
+  tab.click(css(".recap li:nth-child(3) button"))
+  wait(1s)
+  tab.press("1")
+  expect windows_too_small_for(tab, ".verdict, .moment, .moment *, .dashboard") == []
+  expect windows_that_hide_some_reflection(tab) == [] and windows_with_a_covered_label(tab) == []
+  for (width, height) in windows {
+    tab.resize(width, height)
+    expect not tab.overflows_horizontally(css("html"))
+    choices = tab.bounding_boxes(css(".choice"))
+    for words in tab.bounding_boxes(css(".caption span, .label")) {
+      expect not choices.any(choice => choice.overlaps(words))
+    }
+
+    covered = tab.bounding_boxes(css(".glass, .tag"))
+    expect tab.bounding_boxes(css(".out")).all(out => not covered.any(box => box.overlaps(out)))
+  }
+}
+
+test "the timeline and every choice can be seen together, on all but the smallest screens" {
+  set_time_limit(300s)
+  tab = replay_after(List.filled(each(1, 3, 5), 1), 200ms)
+  for (width, height) in [
+    (320, 667), (375, 667), (390, 800), (667, 375), (844, 340), (768, 1024), (960, 620),
+    (1366, 600),
+  ] {
+    tab.resize(width, height)
+    boxes = tab.bounding_boxes(css("header, .dashboard, .caption, .choice"))
+    expect boxes.all(box => box.y >= 0.0 and box.y + box.height <= F64(height))
+  }
+}
+
+test "the fullest summary stays clear of the header and the recap" {
+  set_time_limit(300s)
+  tab = start_night("/?night=77&beat=3000")
+  answer_signs(tab, [3, 1, 1, 1, 1, 1])
+  tab.click("Challenge a friend")
+  for (width, height) in windows {
+    tab.resize(width, height)
+    stage = tab.bounding_box(css(".stage"))
+    expect tab.bounding_boxes(css(".summary > *")).all(box => is_inside(box, stage))
+  }
+}
+
 fn windows_with_a_covered_label(tab: BrowserTab) -> List<(Int, Int)> {
-  windows.filter(((width, height)) => {
+  (windows[..] + [(568, 300)]).filter(((width, height)) => {
     tab.resize(width, height)
     labels = tab.bounding_boxes(css(".label"))
     boxes = labels + tab.bounding_boxes(css("button"))
