@@ -68,7 +68,7 @@ test "scrubbing, a close-up or watching again goes back to the deciding detail" 
     (".replaying .ghost", "162"),
   ] {
     tab.press("1")
-    expect shown(tab).2 == green
+    expect shown(tab) == ("177", "The green stripe rules out sign 1.", green)
     if control == "input" { tab.type("Replay time", tick) } else { tab.click(css(control)) }
     expect shown(tab) == (tick, "", amber) and is_clue_ringed(tab, 0, 4)
   }

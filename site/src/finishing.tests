@@ -118,9 +118,11 @@ test "the friend's score counts only on the night that they sent" {
   tab.click("Start the night")
   play_night(tab, 0)
   expect tab.texts(css(".rivalry")) == ["You tied with your friend."]
+  tab.click("Challenge a friend")
   tab.click("Play another night")
   play_night(tab, 0)
   expect tab.is_visible("Play another night") and tab.count(css(".rivalry")) == 0
+  expect not tab.has_text(css(".summary"), "Link copied.")
 }
 
 test "a damaged link still gives a game, with nobody to beat" {

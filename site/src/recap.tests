@@ -64,8 +64,9 @@ test "a sign in the recap opens its own replay, and nothing there changes the ni
   first_seen = look_at_replay(tab)
   tab.click("Next sign")
   answer_signs(tab, [3, 4, 4, 5], 3200ms)
+  tab.click("Challenge a friend")
   (summary, saved, address) = (tab.screen(), saves(tab), tab.address())
-  expect summary.contains("That's your best night yet.")
+  expect summary.contains("That's your best night yet.") and summary.contains("Link copied.")
 
   tab.click(css(".recap span", text: "The Blue Cat"))
   expect standing(tab) == ("2 of 6", "3,846") and look_at_replay(tab) == first_seen

@@ -29,9 +29,10 @@ pub view Summary() {
   </section>
 }
 
-view Buttons() {
-  var notice = ""
+// This is kept outside the view, so that it outlasts a look at a replay.
+var notice = ""
 
+view Buttons() {
   action copy_link() {
     skip if running
 
@@ -44,7 +45,10 @@ view Buttons() {
   }
 
   <div class="row">
-    <button class="primary" autofocus={game.recapped is none} on.click={game.start_another_night()}>
+    <button class="primary" autofocus={game.recapped is none} on.click={
+      @notice = ""
+      game.start_another_night()
+    }>
       "Play another night"
     </button>
     <button class="secondary" on.click={copy_link()}>"Challenge a friend"</button>
