@@ -23,7 +23,12 @@ pub var recapped: RoundIndex? = none
 pub live is_recapping = @phase == :reviewing and @progress.stage == :finished
 
 // The round that's on the screen.
-pub live index: RoundIndex = if @is_recapping and @recapped is some(opened) { opened } else { @night.index }
+pub live index: RoundIndex = if @is_recapping and @recapped is some(opened) {
+  opened
+} else {
+  @night.index
+}
+
 pub live round = @night.outcomes.get(@index)?.round else @night.round
 
 pub live pars: List<Int> = if @progress.stage == :finished { pars_in(@night) } else { [] }
@@ -58,7 +63,9 @@ pub live shown_tick: Tick = tick_at(@clock) else 0
 
 // A choice that's been pressed in the replay takes the spotlight from the deciding detail.
 pub var examined: Int? = none
-pub live spotlit: Ruling? = @replay.map(shown => shown.solution.ruling_for(@examined else shown.rival))
+
+pub live spotlit: Ruling? =
+  @replay.map(shown => shown.solution.ruling_for(@examined else shown.rival))
 
 pub live can_choose = @now is not none or (@phase == :reviewing and not hold_choices.running)
 
@@ -69,7 +76,10 @@ tested claim if @phase == :watching { is_lit(@clock) == (@progress.stage == :lit
 tested claim if @phase != :title { @night.is_settled() == (@phase is :reviewing | :finished) }
 tested claim (@phase == :finished or @recapped is not none) == (@progress.stage == :finished)
 tested claim if @recapped is not none { @phase is :reviewing | :finished }
-tested claim if not @night.is_settled() { @replay is none and @spotlit is none and @pars.is_empty() }
+
+tested claim if not @night.is_settled() {
+  @replay is none and @spotlit is none and @pars.is_empty()
+}
 
 // The replay shows this many seconds before it freezes, in slow motion.
 const run_up = 1.2

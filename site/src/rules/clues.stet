@@ -3,7 +3,7 @@ import ../water/ripples { Water }
 import ./clarity { clarity_at, readable }
 import ./night { Night, Round, deal_round }
 import ./sign { Tube }
-import ./traffic { Tick, last_splash, prize }
+import ./traffic { Tick, last_splash, prize, the_prize_runs_from_1000_to_281 }
 
 // A clue has to stay clear for this many ticks after the one at which it became so.
 const ticks_to_read = 20
@@ -97,13 +97,17 @@ pub fn Solution.new(round: Round) -> Solution {
   claim every ruling in result.rulings { is_first_against(ruling, round) }
 
   claim every ruling in result.rulings {
-    clarity_at(ruling.clue.tube, round.water, ruling.clue.read_at) >= 7_500 or ruling.clue.read_at == 1799
+    clarity_at(ruling.clue.tube, round.water, ruling.clue.read_at) >= 7_500
+      or ruling.clue.read_at == 1799
   }
 
   // Every wrong choice is ruled out, and the hanging sign never is.
   claim every choice in 0..round.puzzle.lineup.choices.size {
     (result.against(choice) is none) == (choice == round.puzzle.answer)
   }
+
+  // A right answer can always match par, and one at the first instant always beats it.
+  claim 281 <= result.par() < 1000
 
   // Par never asks for a guess, and never allows for dawdling.
   claim every now in 0..last_splash {
@@ -137,11 +141,14 @@ pub fn Solution.new(round: Round) -> Solution {
   }
 
   last = rulings.max_by(ruling => ruling.clue.read_at) else panic("some choice is wrong")
+  proof the_prize_runs_from_1000_to_281(last.clue.read_at)
   Solution { rulings, last }
 }
 
 // Gives none for the hanging sign.
 pub fn Solution.against(self, choice: Int) -> Ruling? {
+  claim result is not some(found) or (found.choice == choice and @rulings.has(found))
+
   @rulings.first_where(ruling => ruling.choice == choice)
 }
 
@@ -155,7 +162,9 @@ pub fn Solution.par(self) -> Int { prize(@readable_at()) }
 // The par of each round that's been scored, and of no other. It goes by the night's number alone.
 pub fn pars_in(night: Night) -> List<Int> {
   claim result.size == night.outcomes.size
-  claim every i, par in result { par == prize(Solution(deal_round(night.number, i)).readable_at()) }
+  claim every i, par in result {
+    par == prize(Solution(deal_round(night.number, i)).readable_at())
+  }
 
   night.outcomes.map(outcome => Solution(outcome.round).par())
 }

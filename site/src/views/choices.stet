@@ -25,7 +25,9 @@ pub view Choices() {
         aria-describedby={if out_at is none { none } else { out_id(i) }}
         on.click={game.choose(i)}
       >
-        if out_at is some(at) { <span id={out_id(i)} class="out">"Out at {stopwatch(at)}"</span> }
+        if out_at is some(at) {
+          <span id={out_id(i)} class="out">"Out at {stopwatch(at)}"</span>
+        }
         <SignPicture sign={sign} marked={marked_tubes(i)}/>
         <kbd>"{i + 1}"</kbd>
         if is_hanging {

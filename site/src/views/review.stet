@@ -30,7 +30,13 @@ pub view Review(replay: Replay) {
     <Timeline replay={replay}/>
     if game.is_recapping {
       // The recap may have been scrolled to, which would leave the puddle out of sight.
-      <button class="primary back" autofocus aria-describedby="verdict" on.mount={Window.scroll("html", 0, 0)} on.click={game.return_to_summary()}>
+      <button
+        class="primary back"
+        autofocus
+        aria-describedby="verdict"
+        on.mount={Window.scroll("html", 0, 0)}
+        on.click={game.return_to_summary()}
+      >
         "Back to the summary"
       </button>
     } else {
@@ -42,14 +48,21 @@ pub view Review(replay: Replay) {
   <p class="caption">
     if game.examined is none { <span class="hint">"Press a sign to see its clue."</span> }
     <span role="status">
-      if game.examined is not none and game.spotlit is some(ruling) { {explanation(replay, ruling)} }
+      if game.examined is not none and game.spotlit is some(ruling) {
+        {explanation(replay, ruling)}
+      }
     </span>
   </p>
 }
 
 // A close-up of the detail at one instant, which takes the replay there when it's pressed.
 view Moment(replay: Replay, at: Tick, label: Str, ...button) {
-  <button class="moment plain" aria-pressed={game.frozen_at == at and game.examined is none} on.click={game.freeze(at)} ...>
+  <button
+    class="moment plain"
+    aria-pressed={game.frozen_at == at and game.examined is none}
+    on.click={game.freeze(at)}
+    ...
+  >
     // Another tab's result can take this replay's place, and a canvas is drawn only once.
     <canvas
       key="{game.index}/{replay.rival}/{at}"
@@ -83,10 +96,18 @@ view Timeline(replay: Replay) {
       <polygon class="clarity" points={@outline}/>
     </svg>
     <Marker kind="clearest" percent={percent_along(replay, replay.clearest)}>"Clearest"</Marker>
-    <Marker kind={if @ended <= @readable { "ended first" } else { "ended second" }} percent={@ended}>
+    <Marker
+      kind={if @ended <= @readable { "ended first" } else { "ended second" }}
+      percent={@ended}
+    >
       if replay.outcome.answer is none { "End" } else { "You" }
     </Marker>
-    <Marker kind={if @ended <= @readable { "readable second" } else { "readable first" }} percent={@readable}>"Readable"</Marker>
+    <Marker
+      kind={if @ended <= @readable { "readable second" } else { "readable first" }}
+      percent={@readable}
+    >
+      "Readable"
+    </Marker>
     <span class="playhead" style.left="{percent_along(replay, game.shown_tick)}%"></span>
     <input
       type="range"

@@ -14,9 +14,7 @@ pub view Street() {
     key={if @is_title { "title" } else { "{game.night.number}/{game.index}" }}
     role="img"
     aria-label="A neon sign's upside-down reflection in a puddle"
-    on.mount={
-      await animate(element, if @is_title { title_scene() } else { Scene.of(game.round) })
-    }
+    on.mount={await animate(element, if @is_title { title_scene() } else { Scene.of(game.round) })}
   ></canvas>
 }
 

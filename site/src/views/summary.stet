@@ -45,10 +45,14 @@ view Buttons() {
   }
 
   <div class="row">
-    <button class="primary" autofocus={game.recapped is none} on.click={
-      @notice = ""
-      game.start_another_night()
-    }>
+    <button
+      class="primary"
+      autofocus={game.recapped is none}
+      on.click={
+        @notice = ""
+        game.start_another_night()
+      }
+    >
       "Play another night"
     </button>
     <button class="secondary" on.click={copy_link()}>"Challenge a friend"</button>
