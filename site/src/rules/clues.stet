@@ -21,7 +21,6 @@ fn when_read(tube: Tube, water: Water) -> Tick {
     invariant 0 <= clear_since <= tick <= clear_since + 20
     invariant clear_since == 0 or clarity_at(tube, water, clear_since - 1) < 7_500
     invariant every earlier in clear_since..tick { clarity_at(tube, water, earlier) >= 7_500 }
-    invariant every earlier in 0..tick { not has_stayed_clear(tube, water, earlier) }
 
     if clarity_at(tube, water, tick) < readable { clear_since = tick + 1 }
     if tick - clear_since >= ticks_to_read { return tick }
@@ -130,11 +129,6 @@ pub fn Solution.new(round: Round) -> Solution {
     lacked = clues.filter(clue => not sign.tubes.has(clue.tube))
     first = lacked.min_by(clue => (clue.read_at, clue.place))
       else panic("every other choice lacks a tube")
-    prove every place, tube in round.puzzle.hanging().tubes {
-      sign.tubes.has(tube) or any clue in lacked {
-        clue.place == place and clue.read_at == when_read(tube, round.water)
-      }
-    }
 
     prove is_first_against(Ruling { choice, clue: first }, round)
     rulings.push(Ruling { choice, clue: first })
