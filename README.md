@@ -23,7 +23,8 @@ The prize falls from 1,000 to 281. For half a second after a round ends the choi
 - **A wrong choice is ruled out** by the first clue to be read that it lacks. A tie goes to the sign's earlier tube. It's struck out while the replay is at or past that instant.
 - **The sign is readable** when the last wrong choice is ruled out. The round's **par** is the prize at that instant, and a night's par is the sum of its six. A right answer is compared with par, and a wrong one with the instant at which it was ruled out.
 - **Pressing a wrong choice** in a replay freezes it at that choice's instant, with the spotlight on its clue. Pressing the real sign does that for the last wrong choice. Scrubbing, a close-up or "Watch again" goes back to the deciding detail, which the close-ups and the graph never leave.
-- **A replay that's opened from the recap** has that sign's number and the night's final score. "Back to the summary" leaves it, and a reload does what it does at the summary.
+- **The half second** for which the choices do nothing also follows a round that's ended by continuing or in another tab, but not the reopening of a replay. A number key that's held down never moves a replay.
+- **A replay that's opened from the recap** has that sign's number and the night's final score. "Back to the summary" returns to that sign in the recap, and a reload does what it does at the summary. Pars aren't saved, but worked out from the night's number, so older nights have them too.
 
 These three must always hold:
 
@@ -91,15 +92,26 @@ The nights that are remembered (`progress.stet` and `journal.stet`):
 
 That the page saves every step, and reads back what it saved, is only tested.
 
+Clues and par (`clues.stet`):
+
+- A clue is read at the first instant by which it has stayed 75% clear for 0.20 s, or else at 17.99 s.
+- Every wrong choice is ruled out, by the first clue to be read that it lacks, or the sign's earlier tube in a tie. The real sign never is.
+- The sign is readable from just the instant at which every wrong choice has been ruled out. The last one out is the lowest-numbered in a tie.
+- A round's par is the prize at that instant, from 281 up to less than 1,000. It goes by the night's number and the round alone, whatever was answered. Adding up the six, and comparing a score with par, are only tested.
+
 The replay (`replay.stet`):
 
-- The deciding detail is in the real sign and under water. It's missing from a wrong pick, or else from the most similar choice.
-- The replay ends at the first taxi by which you'd answered and the detail had been 75% clear, or else at the last.
-- Its clarities are those of that detail in that round's water, and no instant in it has a higher one than the one that's called clearest. The formula for clarity is only tested. It goes by the ripples alone, so in fewer than one replay in a thousand a passing taxi shades the detail's tip.
+- The deciding detail is in the real sign and under water. It's the clue that ruled out a wrong pick, or else the last wrong choice.
+- The replay ends at the first taxi after both your answer and the readable instant, so it takes in every choice's instant.
+- Its clarities are those of that detail in that round's water, and no instant in it has a higher one than the one that's called clearest. That's at least 75%, unless the replay runs to the last taxi.
+
+The formula for clarity, which clues go by too, is only tested. It goes by the ripples alone, so now and then a passing taxi shades a detail's tip.
+
+The compiler also checks that the code for opening a replay from the recap, rolling it, scrubbing it, showing a choice's clue and going back to the summary never touches storage (`game.stet`).
 
 ### Checked as it runs
 
-Besides each deal, the page checks that a link's night and score are in range, and that saved nights are ones that play could have left. Four claims in `game.stet` are checked after every event, but only in tests. The sign is dark while you study, and is noted as lit just when it lights. Past the first screen, the replay or the summary is up just when the round has been scored. The summary is up just when the night is finished.
+Besides each deal, the page checks that a link's night and score are in range, and that saved nights are ones that play could have left. Six claims in `game.stet` are checked after every event, but only in tests. The sign is dark while you study, and is noted as lit just when it lights. Past the first screen, the replay or the summary is up just when the round has been scored. The summary, or a replay from its recap, is up just when the night is finished. While a round is unscored, there's no replay, spotlight or list of pars to show.
 
 ### Tried for every case
 
@@ -112,7 +124,10 @@ Besides each deal, the page checks that a link's night and score are in range, a
 - That just one choice is the sign in the puddle, in every round of a night and on into the next.
 - That the screen shows it so. `site/test/screen.mjs` plays two nights on the built site, as a phone and as a desktop, and picks each answer from a screenshot. It looks for every choice upright and in its colors, and for one choice's details upside down in the water.
 - That no window crops or covers the reflection, or distorts a choice. Fourteen sizes are tried, from 280 to 2,560 pixels wide.
-- That the puddle and every choice are on the screen together, and so are the puddle, the verdict and the replay's controls. That's tried in 101 windows, down to 320 by 480 and 568 by 300. On a phone you may have to scroll to the marked choices in a replay.
+- That the puddle and every choice are on the screen together, and so are the puddle, the verdict and the replay's controls. That's tried in 101 windows, down to 320 by 480 and 568 by 300. On a phone under about 660 pixels high, or 340 on its side, you may have to scroll to the choices in a replay.
+- That no label on the timeline covers another or a button, that "Out at" covers no tube, and that the summary stays clear of the recap.
+- That the rulings agree with a slow model that watches the water tick by tick.
+- That the page shows no clue or par before a round is scored, strikes out and spotlights what the rulings say, and comes back from the recap's replays to the same summary and saves.
 - That the canvas is dark until the first taxi, and that the dark water and the light on the street give nothing away.
 - That the light on a real puddle is within 5% for the choices of a lineup of each design.
 - That the water settles, that each taxi stirs it again and never calms it, that the reflection never jumps, and that every fragment gets a lull.
@@ -130,7 +145,7 @@ Nothing checks how the sounds sound. The game needs sight.
 
 | In site/src | What it has |
 |-|-|
-| rules/ | Signs, puddles, lineups, the taxis' timetable, the clock, scoring, the replay and the journal of nights, with their claims |
+| rules/ | Signs, puddles, lineups, the taxis' timetable, the clock, scoring, clues and par, the replay and the journal of nights, with their claims |
 | signs/ | Eight designs, the shapes that they're bent from, and the dealer |
 | water/ | The ripples, which are a formula of place and time, and the Wasm that paints the reflection |
 | scene/ | The rest of the 2D canvas: street, taxis, rain and spotlight |
