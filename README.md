@@ -124,7 +124,7 @@ Besides each deal, the page checks that a link's night and score are in range, a
 - That just one choice is the sign in the puddle, in every round of a night and on into the next.
 - That the screen shows it so. `site/test/screen.mjs` plays two nights on the built site, as a phone and as a desktop, and picks each answer from a screenshot. It looks for every choice upright and in its colors, and for one choice's details upside down in the water.
 - That no window crops or covers the reflection, or distorts a choice. Fourteen sizes are tried, from 280 to 2,560 pixels wide.
-- That the puddle and every choice are on the screen together, and so are the puddle, the verdict and the replay's controls. That's tried in 101 windows, down to 320 by 480 and 568 by 300. On a phone under about 660 pixels high, or 340 on its side, you may have to scroll to the choices in a replay.
+- That the puddle and every choice are on the screen together, and so are the puddle, the verdict and the replay's controls. That's tried in 101 windows, down to 320 by 480 and 568 by 300. On a phone under about 700 pixels high, or 340 on its side, you may have to scroll to the choices in a replay.
 - That no label on the timeline covers another or a button, that "Out at" covers no tube, and that the summary stays clear of the recap.
 - That the rulings agree with a slow model that watches the water tick by tick.
 - That the page shows no clue or par before a round is scored, strikes out and spotlights what the rulings say, and comes back from the recap's replays to the same summary and saves.
