@@ -32,6 +32,20 @@ These three must always hold:
 - Nothing shows a round's clues or par until that round is scored.
 - Looking at a replay changes no result, score or best, nor anything that's remembered.
 
+## Recent nights
+
+"Recent nights" is on the first screen and the summary, if any night is remembered. It lists the ten that were played most recently, the latest first, each with its score and its par.
+
+- **An unfinished night** says "Unfinished", until you press its "Finish". Its score and its par are both those of the rounds that have been scored, so a night with none has "Par 0".
+- **The list goes by what's remembered when you press the button,** so it leaves out play that there was no room to save. While it's open, its nights keep their places, and their figures follow any other tab.
+- **Pressing a line** opens that night as a link does, with no friend's score: at its summary, or at "Continue the night". Its link, such as `?night=77`, takes the place of the address, and adds no step to the browser's history.
+- **"Back", Escape or a click outside the list** returns to the screen as it was, with the focus on "Recent nights". A reload does what it does on that screen.
+
+These two must always hold:
+
+- A night's score in the list is the one that you see when you open it.
+- Looking at the list, or opening a night from it, changes nothing that's remembered, including the order of the nights and your best.
+
 ## Rules that the brief leaves open
 
 1. **A fresh taxi only holds the prize.** The prize goes by the calmest that the water has been so far. So an answer in the splash at 3 seconds earns 641, and one in calmer water at 2.5 earns 700.
