@@ -4,6 +4,7 @@ import ./night { NightNumber, last_night }
 import ./progress { Progress, Step }
 
 const nights_remembered = 200
+const nights_listed = 10
 
 // The night that was played last comes first.
 pub type Journal { nights: List<Progress> = [] } where nights.size <= nights_remembered
@@ -29,6 +30,17 @@ pub fn Journal.progress_in(self, number: NightNumber) -> Progress {
 
 fn Journal.remembers(self, number: NightNumber) -> Bool {
   @nights.any(kept => kept.number == number)
+}
+
+// The nights to list, with the one that was played last first.
+pub fn Journal.recent(self) -> List<Progress> {
+  claim result.size == min(@nights.size, 10)
+  claim every i, listed in result { listed == @nights[i] }
+
+  // Each is just what its link opens.
+  claim every listed in result { listed == @progress_in(listed.number) }
+
+  @nights[..min(@nights.size, nights_listed)]
 }
 
 // Where a tab's night really stands. Another tab may have got further, and this one may have taken

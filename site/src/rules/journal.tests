@@ -23,6 +23,17 @@ test "the 200 nights that were played most recently are remembered" {
   expect Journal.from_text(journal.to_text()) == journal
 }
 
+test "the recent nights are the ten that were played last, the latest first" {
+  var journal = Journal {}
+  expect journal.recent().is_empty()
+  for number in [5, 77, 1] { journal.take_steps(number, [:light]) }
+  journal.take_steps(5, [:resume])
+  expect journal.recent().map(night => Int(night.number)) == [5, 1, 77]
+  for number in 101..=108 { journal.finish(number) }
+  expect journal.recent().map(night => Int(night.number))
+    == [108, 107, 106, 105, 104, 103, 102, 101, 5, 1]
+}
+
 test "a new night is never a remembered one, even at the end of the numbers" {
   var journal = Journal {}
   for number in [999_998, 999_999, 1] { journal.finish(number) }
