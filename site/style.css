@@ -188,6 +188,7 @@ h1 span {
 }
 
 .welcome li { margin: 0 }
+.welcome .row { justify-content: center; gap: 12px }
 
 .welcome b {
   display: block;
@@ -527,7 +528,7 @@ h1 span {
   gap: 8px;
 }
 
-.summary h2 {
+.summary h2, .recent h2 {
   color: var(--cyan);
   font-size: 1.15rem;
   letter-spacing: 0.16em;
@@ -599,6 +600,69 @@ button.secondary {
 .recap b { color: var(--green) }
 .missed b { color: var(--red) }
 .missed .sign { opacity: 0.35 }
+
+/* The list of recent nights. Its lines scroll, and its heading and "Back" stay in sight. */
+
+dialog.recent {
+  display: flex;
+  flex-direction: column;
+  gap: 0;
+  width: min(30rem, 100% - 16px);
+  max-width: none;
+  max-height: calc(100dvh - 16px);
+  margin: auto;
+  padding: 0;
+  border: 1px solid var(--edge);
+  border-radius: var(--radius);
+  background: var(--night);
+  color: var(--ink);
+}
+
+.recent::backdrop { background: rgb(7 7 14 / 0.8) }
+
+.recent header {
+  display: flex;
+  align-items: center;
+  justify-content: space-between;
+  margin: 0;
+  padding: 12px 12px 6px 23px;
+}
+
+.recent header button { padding-block: 8px }
+
+.recent ol {
+  display: grid;
+  gap: 6px;
+  margin: 0;
+  padding: 6px 12px 12px;
+  overflow-y: auto;
+  list-style: none;
+}
+
+.recent li { margin: 0 }
+.recent p { padding: 0 23px 20px; color: var(--faint) }
+
+.recent .line {
+  display: grid;
+  grid-template-columns: 1fr auto 5.4em;
+  align-items: center;
+  gap: 0.5em;
+  width: 100%;
+  min-height: 46px;
+  padding: 2px 10px;
+  border: 1px solid var(--edge);
+  border-radius: var(--radius);
+  background: var(--panel);
+  font-size: clamp(0.8rem, 4.4vw, 1rem);
+  font-variant-numeric: tabular-nums;
+  line-height: 1.2;
+  text-align: right;
+  white-space: nowrap;
+}
+
+.recent .name { display: grid; text-align: left }
+.recent small { color: var(--faint); font-size: 0.8em }
+.recent b { color: var(--amber); font-size: 1.15em }
 
 /* With no room beside the puddle, the verdict and the close-ups go below it. */
 @media (width < 960px) or (height < 620px) or (aspect-ratio < 5 / 4) {

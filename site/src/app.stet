@@ -2,9 +2,11 @@ import icons { Icon }
 import site
 import widgets/shortcuts
 import ./game
+import ./recent
 import ./sound
 import ./views/choices { Choices }
 import ./views/meter { Meter }
+import ./views/recent_nights { RecentNights }
 import ./views/review { Review }
 import ./views/stage { Street }
 import ./views/standing { Standing }
@@ -42,6 +44,7 @@ view Page() {
       if game.replay is some(replay) { <Review replay={replay}/> } else { <Meter/> }
       <Choices/>
     }
+    if recent.listed is some(nights) { <RecentNights nights={nights}/> }
   </main>
 }
 

@@ -53,6 +53,10 @@ pub fn figure(tab: BrowserTab, name: Str) -> Text { tab.texts(css(".{name} b")).
 // The sign that's been reached, and the score.
 pub fn standing(tab: BrowserTab) -> (Text, Text) { (figure(tab, "progress"), figure(tab, "score")) }
 
+pub fn saves(tab: BrowserTab) -> List<(Text, Text?)> {
+  tab.stored_keys(:local).map(key => (key, tab.stored(:local, key)))
+}
+
 // The color at a place in the picture, which is 1440 by 560.
 pub fn street_color(tab: BrowserTab, x: F64, y: F64) -> TestColor {
   scale = tab.bounding_box(css(".street")).width / 1440.0

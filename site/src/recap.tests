@@ -2,7 +2,7 @@
 // 4, 4 and 5.
 import test_tabs { BrowserTab, TestColor, css, wait }
 import ./player {
-  answer_signs, open_game, replay_after, standing, start_night, street_color, watch_until,
+  answer_signs, open_game, replay_after, saves, standing, start_night, street_color, watch_until,
 }
 
 with test_tabs
@@ -26,10 +26,6 @@ fn open_old_save(address: Str) -> BrowserTab {
 }
 
 fn open_sign(tab: BrowserTab, sign: Int) { tab.click(css(".recap li:nth-child({sign}) button")) }
-
-fn saves(tab: BrowserTab) -> List<(Text, Text?)> {
-  tab.stored_keys(:local).map(key => (key, tab.stored(:local, key)))
-}
 
 test "the summary sets the score against the sum of the six pars" {
   set_time_limit(120s)
@@ -98,7 +94,7 @@ test "an old night's replay has its clues, and looking at it doesn't count as pl
 test "the recap works by keyboard, which comes back to the sign that it opened" {
   tab = open_old_save("/?night=77")
   expect tab.is_focused("Play another night")
-  for _ in 0..7 { tab.press("tab") }
+  for _ in 0..8 { tab.press("tab") }
   tab.press("enter")
   expect standing(tab) == ("6 of 6", "0") and tab.is_focused("Back to the summary")
   tab.press("enter")

@@ -3,6 +3,7 @@ import ../challenge { link_to, score_to_beat }
 import ../game
 import ../rules/night { Outcome }
 import ../wording { against_friend, against_par, rank, stopwatch }
+import ./recent_nights { RecentNightsButton }
 import ./sign_picture { SignPicture }
 
 pub view Summary() {
@@ -56,6 +57,7 @@ view Buttons() {
       "Play another night"
     </button>
     <button class="secondary" on.click={copy_link()}>"Challenge a friend"</button>
+    <RecentNightsButton/>
   </div>
   <p role="status">{@notice}</p>
 }

@@ -1,6 +1,7 @@
 // The first screen, which says how to play, or else where a night was left.
 import ../challenge { score_to_beat }
 import ../game
+import ./recent_nights { RecentNightsButton }
 import ./standing { Standing }
 
 pub view Welcome() {
@@ -14,9 +15,12 @@ pub view Welcome() {
     if game.progress.stage == :lit {
       <p class="forfeit">"This sign has already lit, so continuing scores it as unanswered."</p>
     }
-    <button class="primary" autofocus on.click={game.start_or_continue()}>
-      if game.progress.has_begun() { "Continue the night" } else { "Start the night" }
-    </button>
+    <div class="row">
+      <button class="primary" autofocus on.click={game.start_or_continue()}>
+        if game.progress.has_begun() { "Continue the night" } else { "Start the night" }
+      </button>
+      <RecentNightsButton/>
+    </div>
   </section>
 }
 
