@@ -660,6 +660,7 @@ dialog.recent {
   white-space: nowrap;
 }
 
+.recent .line:hover { border-color: var(--ink) }
 .recent .name { display: grid; text-align: left }
 .recent small { color: var(--faint); font-size: 0.8em }
 .recent b { color: var(--amber); font-size: 1.15em }

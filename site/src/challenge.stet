@@ -16,6 +16,9 @@ pub fn keep_in_address(night: NightNumber) {
   if linked_night() != night { router.replace("?playing={night}") }
 }
 
+// Makes the address the night's own link, with no score to beat.
+pub fn link_in_address(night: NightNumber) { router.replace("?night={night}") }
+
 // The friend's score, if this is the night that they sent.
 pub fn score_to_beat(night: NightNumber) -> Int? {
   if linked_night() != night { return none }

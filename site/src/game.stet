@@ -1,6 +1,6 @@
 // What's happening on the page, and the clock that drives it.
 import storage
-import ./challenge { keep_in_address, linked_night, own_night }
+import ./challenge { keep_in_address, link_in_address, linked_night, own_night }
 import ./memory { journal_key, recall }
 import ./rules/clock { has_run_out, is_lit, tick_at }
 import ./rules/clues { Ruling, pars_in }
@@ -244,6 +244,23 @@ pub fn return_to_summary() {
 pub fn start_another_night() {
   @is_new_best = false
   show(recall().new_night(any_night()))
+}
+
+// Leaves the page as the night's link would find it. Opening a night doesn't count as playing it.
+pub fn open_night(number: NightNumber) {
+  claim never uses Storage except [Storage.get]
+
+  link_in_address(number)
+  @progress = recall().progress_in(number)
+  @recapped = none
+  @is_new_best = false
+  @saved_best.read_again()
+  if @progress.stage == :finished {
+    show_dark_street(:finished)
+  } else {
+    @phase = :title
+    @clock = title_opening
+  }
 }
 
 task keep_time {

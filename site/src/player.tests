@@ -1,7 +1,9 @@
 // The steps of playing, for the page's tests. They play at four frames a second, and
 // night 1 unless they're given another.
+import json
 import test_tabs { BrowserTab, TestColor, css, open_blank_tab, wait }
-import ./rules/night { RoundIndex, deal_round }
+import ./rules/night { Answer, NightNumber, RoundIndex, deal_round }
+import ./rules/progress { Progress, Stage }
 
 pub fn open_game(address: Str = "/?night=1", browser: Str = "tab") -> BrowserTab {
   tab = open_blank_tab(browser: browser)
@@ -53,6 +55,16 @@ pub fn figure(tab: BrowserTab, name: Str) -> Text { tab.texts(css(".{name} b")).
 // The sign that's been reached, and the score.
 pub fn standing(tab: BrowserTab) -> (Text, Text) { (figure(tab, "progress"), figure(tab, "score")) }
 
+// A night in which these signs were picked, each at 0.2 seconds.
+pub fn played(number: NightNumber, signs: [Int], stage: Stage = :finished) -> Progress {
+  Progress { number, answers: signs.map(sign => some(Answer { choice: sign - 1, at: 20 })), stage }
+}
+
+// Saves these nights as another tab would, the latest first.
+pub fn remember(tab: BrowserTab, nights: List<Progress>, is_heard: Bool = true) {
+  tab.store(:local, "nights", "\{\"nights\":{json.encode(nights)}}", is_heard: is_heard)
+}
+
 pub fn saves(tab: BrowserTab) -> List<(Text, Text?)> {
   tab.stored_keys(:local).map(key => (key, tab.stored(:local, key)))
 }
@@ -64,3 +76,14 @@ pub fn street_color(tab: BrowserTab, x: F64, y: F64) -> TestColor {
 }
 
 pub fn peak(color: TestColor) -> Int { max(color.r, max(color.g, color.b)) }
+
+// The words, the choices' details, and a row of the puddle once the replay has frozen.
+pub fn look_at_replay(tab: BrowserTab) -> (List<Text>, List<Text?>, List<TestColor>) {
+  wait(2s)
+  details = List.filled_by(
+    tab.count(css(".choice")),
+    i => tab.attribute(css(".choice:nth-child({i + 1}) .tube:last-child .glass"), "points"),
+  )
+  water = List.filled_by(20, i => street_color(tab, F64(440 + 28 * i), 400))
+  (tab.texts(css(".verdict, .moment, .choice")), details, water)
+}

@@ -1,8 +1,8 @@
 // Par in the summary, and the replays that its recap opens. Night 77's right choices are 3, 4, 3,
 // 4, 4 and 5.
-import test_tabs { BrowserTab, TestColor, css, wait }
+import test_tabs { BrowserTab, css }
 import ./player {
-  answer_signs, open_game, replay_after, saves, standing, start_night, street_color, watch_until,
+  answer_signs, look_at_replay, open_game, replay_after, saves, standing, start_night, watch_until,
 }
 
 with test_tabs
@@ -38,17 +38,6 @@ test "a night that was saved before there were pars has the same one" {
   tab = open_old_save("/?night=77")
   expect tab.texts(css(".total, .summary .par"))
     == ["0", "Par was 3,293. You were 3,293 short of par."]
-}
-
-// The words, the choices' details, and a row of the puddle once the replay has frozen.
-fn look_at_replay(tab: BrowserTab) -> (List<Text>, List<Text?>, List<TestColor>) {
-  wait(2s)
-  details = List.filled_by(
-    tab.count(css(".choice")),
-    i => tab.attribute(css(".choice:nth-child({i + 1}) .tube:last-child .glass"), "points"),
-  )
-  water = List.filled_by(20, i => street_color(tab, F64(440 + 28 * i), 400))
-  (tab.texts(css(".verdict, .moment, .choice")), details, water)
 }
 
 test "a sign in the recap opens its own replay, and nothing there changes the night" {

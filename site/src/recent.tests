@@ -1,6 +1,11 @@
 // The list of recent nights. Night 77's right choices are 3, 4, 3, 4, 4 and 5.
-import test_tabs { BrowserTab, css }
-import ./player { answer_signs, open_game, saves, start_night, watch_until }
+import test_tabs { BrowserTab, css, wait }
+import ./player {
+  answer_signs, look_at_replay, open_game, played, remember, replay_after, saves, standing,
+  start_night, watch_until,
+}
+import ./rules/night { NightNumber }
+import ./rules/progress { Progress }
 
 with test_tabs
 
@@ -127,4 +132,128 @@ test "a night that there was no room to save isn't offered" {
   tab.set_storage_full(true)
   answer_signs(tab, [1, 1, 1, 1, 1, 1])
   expect tab.is_visible("Play another night") and not tab.is_visible("Recent nights")
+}
+
+fn choose(tab: BrowserTab, night: Int) { tab.click(css(".name span", text: "Night {night}")) }
+
+fn open_from_list(tab: BrowserTab, night: Int) {
+  tab.click("Recent nights")
+  choose(tab, night)
+}
+
+test "a night that's chosen by keyboard has its summary and replays, and outlasts a reload" {
+  set_time_limit(180s)
+  tab = replay_after([3], 3200ms)
+  tab.click("Next sign")
+  watch_until(tab, 3200ms)
+  tab.press("4")
+  blue_cat = look_at_replay(tab)
+  tab.click("Next sign")
+  answer_signs(tab, [3, 4, 4, 5], 3200ms)
+  finish_with_ones(tab, 1)
+  tab.visit("/")
+  saved = saves(tab)
+  for key in ["tab", "enter", "tab", "tab", "enter"] { tab.press(key) }
+  summary: List<Text> = [
+    "3,846",
+    "You read 6 of 6 signs. Your best is 3,846.",
+    "Par was 3,293. You beat par by 553.",
+  ]
+  expect tab.texts(css(".total, .tally, .summary .par")) == summary
+  tab.click(css(".recap span", text: "The Blue Cat"))
+  expect look_at_replay(tab) == blue_cat
+  tab.reload()
+  expect tab.texts(css(".total, .tally, .summary .par")) == summary
+  tab.click("Recent nights")
+  expect lines(tab) == [line_of_1, line_of_77] and saves(tab) == saved
+}
+
+test "a night from the list has nothing about a friend, even the night that they sent" {
+  set_time_limit(120s)
+  tab = finish_77()
+  finish_with_ones(tab, 1)
+  signs = tab.texts(css(".recap li"))
+  tab.visit("/?night=77&beat=4000")
+  expect tab.texts(css(".rivalry")) == ["Your friend is ahead by 154."]
+  open_from_list(tab, 1)
+  expect tab.texts(css(".total, .rivalry")) == ["1,952"] and tab.texts(css(".recap li")) == signs
+  tab.click("Challenge a friend")
+  expect (tab.copied() else "").ends_with("/?night=1&beat=1952")
+  open_from_list(tab, 77)
+  expect tab.texts(css(".total, .rivalry")) == ["3,846"]
+  expect not tab.has_text(css(".summary"), "Link copied.")
+  tab.visit("/?night=77&beat=4000")
+  open_from_list(tab, 77)
+  expect tab.texts(css(".total, .rivalry")) == ["3,846"]
+}
+
+test "a new best isn't announced again when its night is chosen from the list" {
+  set_time_limit(120s)
+  tab = finish_77()
+  open_from_list(tab, 77)
+  expect tab.texts(css(".tally")) == ["You read 6 of 6 signs. Your best is 3,846."]
+}
+
+test "a night at any stage opens just as its link does, with its line's score, and saves nothing" {
+  set_time_limit(180s)
+  from = each("/", "/?night=1&beat=3000", "/?night=4&beat=3000", "/?playing=3")
+  nights: List<Progress> = [
+    played(1, [1, 1, 1, 1, 1, 1]),
+    played(2, [1, 1, 1, 1, 1, 1], :reviewing),
+    played(3, [1, 2, 3], :studying),
+    played(4, [], :lit),
+    played(77, [3, 4], :lit),
+  ]
+  (tab, linked) = (open_game(), open_game())
+  remember(tab, nights)
+  saved = saves(tab)
+  for i, night in nights {
+    tab.visit(from)
+    tab.click("Recent nights")
+    score = tab.texts(css(".recent li:nth-child({i + 1}) b"))
+    choose(tab, night.number)
+    linked.visit("/?night={night.number}")
+    expect (tab.screen(), tab.address()) == (linked.screen(), linked.address())
+    expect [standing(tab).1] == score and tab.is_focused(css(".primary"))
+    tab.reload()
+    expect tab.screen() == linked.screen() and saves(tab) == saved
+  }
+}
+
+test "an unfinished night from the list is continued, even after a look at another's replay" {
+  set_time_limit(120s)
+  tab = open_game("/?night=1")
+  remember(tab, [played(1, [1, 1, 1, 1, 1, 1]), played(77, [3, 4], :lit)])
+  tab.click(css(".recap li:nth-child(5) button"))
+  tab.click("Back to the summary")
+  open_from_list(tab, 77)
+  tab.click("Continue the night")
+  expect tab.is_visible("The last taxi beat you to it") and standing(tab) == ("3 of 6", "1,952")
+  tab.click("Next sign")
+  answer_signs(tab, [4, 4, 5])
+  tab.click("Recent nights")
+  expect lines(tab) == ["Night 77 | 4,880 | Par 3,293", line_of_1]
+}
+
+test "a double click or a held Enter goes no further than the list, or the night that it opens" {
+  set_time_limit(120s)
+  tab = open_game("/?night=500")
+  remember(tab, List.filled_by(10, i => played(NightNumber(i + 1), [], :lit)))
+  tab.reload()
+  saved = saves(tab)
+  for line in 1..=10 {
+    tab.double_click("Recent nights")
+    expect lines(tab).size == 10
+    wait(1s)
+    tab.double_click(css(".recent li:nth-child({line}) button"))
+    expect lines(tab) == [] and tab.address() == "/?night={line}"
+    wait(1s)
+  }
+
+  tab.click("Recent nights")
+  tab.press("tab")
+  tab.key_down("enter")
+  tab.key_repeat("enter")
+  tab.key_up("enter")
+  expect tab.is_focused("Continue the night") and saves(tab) == saved
 }

@@ -1,10 +1,15 @@
 // The list of recent nights, and the button that shows it.
 import widgets/dialog
+import ../game
 import ../recent
+import ../rules/night { NightNumber }
 import ../rules/progress { Progress }
 import ../rules/scorecard { Scorecard }
+import ./summary { clear_notice }
 
 pub view RecentNightsButton() {
+  claim never uses Storage except [Storage.get]
+
   if recent.is_offered {
     <button id="recent-nights" class="secondary" aria-haspopup="dialog" on.click={recent.show_list()}>
       "Recent nights"
@@ -13,10 +18,20 @@ pub view RecentNightsButton() {
 }
 
 pub view RecentNights(nights: List<Progress>) {
+  claim never uses Storage except [Storage.get]
+
   // Not every browser focuses a button that's clicked, so the dialog's own return isn't enough.
   fn go_back() {
     recent.close_list()
     Window.focus("recent-nights")
+  }
+
+  fn open(night: NightNumber) {
+    recent.close_list()
+    clear_notice()
+    game.open_night(night)
+    Window.scroll("html", 0, 0)
+    Window.focus("main-button")
   }
 
   <dialog.Dialog class="recent" aria-labelledby="recent-title" on.close={go_back()}>
@@ -25,21 +40,21 @@ pub view RecentNights(nights: List<Progress>) {
       <button class="secondary" autofocus on.click={go_back()}>"Back"</button>
     </header>
     <ol>
-      for progress in nights key progress.number { <li><Line progress={progress}/></li> }
+      for progress in nights key progress.number { <li><Line progress={progress} on.click={open(progress.number)}/></li> }
     </ol>
     if nights.is_empty() { <p>"No nights are remembered any more."</p> }
   </dialog.Dialog>
 }
 
-view Line(progress: Progress) {
+view Line(progress: Progress, ...button) {
   live card = Scorecard.of(progress)
 
-  <div class="line">
+  <button class="line plain" ...>
     <span class="name">
       <span>"Night {progress.number}"</span>
       if progress.stage != :finished { <small>"Unfinished"</small> }
     </span>
     <b>{@card.score.with_commas()}</b>
     <span class="par">"Par {@card.par.with_commas()}"</span>
-  </div>
+  </button>
 }

@@ -33,6 +33,8 @@ pub view Summary() {
 // This is kept outside the view, so that it outlasts a look at a replay.
 var notice = ""
 
+pub fn clear_notice() { @notice = "" }
+
 view Buttons() {
   action copy_link() {
     skip if running
@@ -47,10 +49,11 @@ view Buttons() {
 
   <div class="row">
     <button
+      id="main-button"
       class="primary"
       autofocus={game.recapped is none}
       on.click={
-        @notice = ""
+        clear_notice()
         game.start_another_night()
       }
     >

@@ -16,7 +16,7 @@ pub view Welcome() {
       <p class="forfeit">"This sign has already lit, so continuing scores it as unanswered."</p>
     }
     <div class="row">
-      <button class="primary" autofocus on.click={game.start_or_continue()}>
+      <button id="main-button" class="primary" autofocus on.click={game.start_or_continue()}>
         if game.progress.has_begun() { "Continue the night" } else { "Start the night" }
       </button>
       <RecentNightsButton/>
