@@ -257,3 +257,56 @@ test "a double click or a held Enter goes no further than the list, or the night
   tab.key_up("enter")
   expect tab.is_focused("Continue the night") and saves(tab) == saved
 }
+
+test "the button comes with another tab's first night, and goes when storage is cleared" {
+  tab = open_game("/")
+  expect not tab.is_visible("Recent nights")
+  watch_until(start_night("/?night=77"), 200ms)
+  tab.click("Recent nights")
+  expect lines(tab) == ["Night 77 | Unfinished | 0 | Par 0"]
+  tab.store(:local, "nights", none)
+  expect lines(tab) == [] and tab.is_visible("No nights are remembered any more.")
+  tab.click("Back")
+  expect not tab.is_visible("Recent nights") and tab.is_focused("Start the night")
+}
+
+test "the list goes by what's remembered at the press, even if the tab hasn't heard of it" {
+  tab = open_game("/")
+  first = played(1, [1, 1, 1, 1, 1, 1])
+  remember(tab, [first])
+  remember(tab, [played(77, [3], :studying), first], is_heard: false)
+  tab.click("Recent nights")
+  expect lines(tab) == ["Night 77 | Unfinished | 976 | Par 688", line_of_1]
+}
+
+test "an open list keeps its order, and the score that a line opens, while another tab plays" {
+  set_time_limit(120s)
+  has_slept = each(false, true)
+  tab = open_game("/")
+  first = played(1, [1, 1, 1, 1, 1, 1])
+  remember(tab, [first, played(77, [3], :studying)])
+  tab.click("Recent nights")
+  if has_slept {
+    tab.hide()
+    remember(tab, [played(77, [3, 4], :studying), first], is_heard: false)
+    tab.show()
+  } else {
+    other = open_game("/?night=77")
+    other.click("Continue the night")
+    answer_signs(other, [4])
+  }
+
+  expect lines(tab) == [line_of_1, "Night 77 | Unfinished | 1,952 | Par 1,329"]
+  choose(tab, 77)
+  expect standing(tab) == ("3 of 6", "1,952")
+}
+
+test "the list stays up, and keeps the focus, when another tab finishes the night behind it" {
+  tab = open_game("/?night=77")
+  remember(tab, [played(77, [3, 4, 3, 4, 4, 5], :reviewing)])
+  tab.click("Recent nights")
+  remember(tab, [played(77, [3, 4, 3, 4, 4, 5])])
+  expect lines(tab) == ["Night 77 | 5,856 | Par 3,293"] and tab.is_focused("Back")
+  tab.press("escape")
+  expect tab.texts(css(".total")) == ["5,856"] and tab.is_focused("Recent nights")
+}

@@ -23,7 +23,7 @@ pub view RecentNights(nights: List<Progress>) {
   // Not every browser focuses a button that's clicked, so the dialog's own return isn't enough.
   fn go_back() {
     recent.close_list()
-    Window.focus("recent-nights")
+    Window.focus(if recent.is_offered { "recent-nights" } else { "main-button" })
   }
 
   fn open(night: NightNumber) {
