@@ -620,15 +620,20 @@ dialog.recent {
 
 .recent::backdrop { background: rgb(7 7 14 / 0.8) }
 
+/* The screen behind stays where it was scrolled to. */
+:root:has(.recent) { overflow: hidden }
+
 .recent header {
   display: flex;
+  flex-wrap: nowrap;
   align-items: center;
   justify-content: space-between;
   margin: 0;
   padding: 12px 12px 6px 23px;
 }
 
-.recent header button { padding-block: 8px }
+.recent header h2 { font-size: clamp(0.8rem, 4.8vw, 1.15rem) }
+.recent header button { padding: 8px 18px }
 
 .recent ol {
   display: grid;
@@ -636,6 +641,7 @@ dialog.recent {
   margin: 0;
   padding: 6px 12px 12px;
   overflow-y: auto;
+  scroll-padding-block: 6px;
   list-style: none;
 }
 
@@ -751,8 +757,31 @@ dialog.recent {
   }
 }
 
+/* A phone has no room for another row of buttons, so the lesser ones wrap their words instead. */
+@media (width < 520px) {
+  :is(.welcome, .summary) .row {
+    flex-wrap: nowrap;
+    align-items: stretch;
+    gap: 8px;
+  }
+
+  :is(.welcome, .summary) .row .secondary {
+    flex: 0 1 auto;
+    min-width: min-content;
+    min-height: 40px;
+    padding: 2px 12px;
+    font-size: 0.85rem;
+    line-height: 1.15;
+    white-space: normal;
+  }
+
+  .welcome .primary:not(:only-child) { padding-inline: clamp(10px, 10vw - 18px, 26px) }
+}
+
 /* The summary's lines and buttons wrap on the narrowest phones. */
 @media (width < 390px) {
+  .summary .row { display: grid; grid-template-columns: auto auto }
+  .summary .primary { grid-column: 1 / -1; justify-self: center }
   .is-finished { grid-template-rows: auto minmax(380px, 1fr) auto }
   .summary { inset-block-start: 0 }
 }

@@ -1,7 +1,9 @@
 // Where the puddle and the choices fall on the screen, in windows of every shape.
 import test_tabs { BoundingBox, BrowserTab, css, wait }
-import ./player { answer_signs, open_game, replay_after, start_night, watch_until }
-import ./rules/night { deal_round }
+import ./player {
+  answer_signs, open_game, played, remember, replay_after, start_night, watch_until,
+}
+import ./rules/night { NightNumber, deal_round }
 import ./rules/sign { Sign }
 
 with test_tabs
@@ -148,11 +150,77 @@ test "the fullest summary stays clear of the header and the recap" {
   tab = start_night("/?night=77&beat=3000")
   answer_signs(tab, [3, 1, 1, 1, 1, 1])
   tab.click("Challenge a friend")
-  for (width, height) in windows {
+  expect tab.is_visible("Recent nights")
+  for (width, height) in windows[..]
+      + [(320, 480), (390, 667), (519, 667), (520, 667), (568, 300)] {
     tab.resize(width, height)
     stage = tab.bounding_box(css(".stage"))
     expect tab.bounding_boxes(css(".summary > *")).all(box => is_inside(box, stage))
   }
+}
+
+test "on the first screen, Recent nights fits beside the main button in any window" {
+  set_time_limit(300s)
+  tab = open_game(each("/?night=5", "/?night=77&beat=3000"))
+  remember(tab, [played(77, [3, 4], :lit)])
+  expect tab.is_visible("Recent nights")
+  for (width, height) in windows {
+    tab.resize(width, height)
+    [main, recent] = tab.bounding_boxes(css(".welcome button")) else panic("there are two")
+    expect recent.y >= main.y - 1.0 and recent.y + recent.height <= main.y + main.height + 1.0
+    expect main.x >= 0.0 and not main.overlaps(recent) and main.height < 55.0
+    expect not tab.overflows_horizontally(css("html"))
+      and not tab.overflows_horizontally("Recent nights")
+  }
+}
+
+// Ten nights with the longest numbers. The first has a score of four digits, and is unfinished.
+fn open_widest_list(address: Str) -> BrowserTab {
+  tab = open_game(address)
+  right = List.filled_by(5, i => deal_round(888_888, i).puzzle.answer + 1)
+  others = List.filled_by(9, i => played(NightNumber(999_999 - i), [1, 1, 1, 1, 1, 1]))
+  remember(tab, [played(888_888, right, :lit)] + others)
+  tab.click("Recent nights")
+  tab
+}
+
+test "in any window, Back is in sight, and each line can be scrolled to with its figures whole" {
+  set_time_limit(300s)
+  tab = open_widest_list("/?night=5")
+  for (width, height) in windows[..] + [(320, 480), (568, 300)] {
+    tab.resize(width, height)
+    window = BoundingBox { x: 0, y: 0, width: F64(width), height: F64(height) }
+    expect is_inside(tab.bounding_box(css(".recent")), window)
+    expect not tab.overflows_horizontally(css(".recent ol"))
+    tab.focus("Back")
+    for place in 1..=10 {
+      line = ".recent li:nth-child({place}) button"
+      tab.press("tab")
+      [back, list, box] = tab.bounding_boxes(css(".recent header button, .recent ol, {line}"))
+        else panic("there's one of each")
+
+      expect is_inside(back, window) and is_inside(box, list) and is_inside(box, window)
+      words = tab.bounding_boxes(css("{line} :is(.name > *, b, .par)"))
+      expect words.all(word => is_inside(word, box))
+      expect not tab.overflows_horizontally(css("{line} .par"))
+      expect not tab.overflows_horizontally(css("{line} .name"))
+    }
+  }
+}
+
+test "on the smallest phones, Back and every line can be pressed" {
+  set_time_limit(300s)
+  (width, height) = each((320, 480), (568, 300))
+  tab = open_widest_list("/?night=999999")
+  tab.resize(width, height)
+  for place in 1..=10 {
+    tab.click(css(".recent li:nth-child({place}) button"))
+    expect tab.address() == "/?night={if place == 1 { 888_888 } else { 1_000_001 - place }}"
+    tab.click("Recent nights")
+  }
+
+  tab.click("Back")
+  expect tab.count(css(".recent")) == 0
 }
 
 fn windows_with_a_covered_label(tab: BrowserTab) -> List<(Int, Int)> {
