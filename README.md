@@ -13,7 +13,7 @@ It's written in Stet, whose pages are experimental. It needs Node 22.15 or later
 2. **Click the sign that you see,** or press its number. Lulls drift across the puddle, so you can read a fragment at a time. More taxis come after 3, 7 and 12 seconds, and the one at 18 ends the round.
 3. **Watch the replay.** It freezes where the deciding detail was clearest, beside a close-up of when you answered. You can scrub through it, and watch each wrong choice being struck out. Press a choice, or its number, to see the clue that rules it out.
 
-A night is six signs, with more choices and rougher water as it goes on. At the end you can set your score against par, open any sign's replay from the recap, and copy a link that gives a friend the same night. Your best score stays in your browser.
+A night is six signs, with more choices and rougher water as it goes on. At the end you can set your score against par, open any sign's replay from the recap, and copy a link that gives a friend the same night. Your best score stays in your browser, and "Recent nights" takes you back to any of your last ten.
 
 The prize falls from 1,000 to 281. For half a second after a round ends the choices do nothing, so that a late or double press can't move the replay. If the round ran out, nor does "Next sign".
 
@@ -106,12 +106,19 @@ The nights that are remembered (`progress.stet` and `journal.stet`):
 
 That the page saves every step, and reads back what it saved, is only tested.
 
+The recent nights (`journal.stet` and `scorecard.stet`):
+
+- They're the ten that were played most recently, or as many as there are, the latest first. Each has just the answers and the stage that its link opens.
+- A night's listed score is its score when it's dealt again with those answers. Its listed par is the sum of the pars of its scored rounds, and of no others.
+
+That the page shows those figures, keeps them up with other tabs and opens the night that was pressed is only tested.
+
 Clues and par (`clues.stet`):
 
 - A clue is read at the first instant by which it has stayed 75% clear for 0.20 s, or else at 17.99 s.
 - Every wrong choice is ruled out, by the first clue to be read that it lacks, or the sign's earlier tube in a tie. The real sign never is.
 - The sign is readable from just the instant at which every wrong choice has been ruled out. The last one out is the lowest-numbered in a tie.
-- A round's par is the prize at that instant, from 281 up to less than 1,000. It goes by the night's number and the round alone, whatever was answered. Adding up the six, and comparing a score with par, are only tested.
+- A round's par is the prize at that instant, from 281 up to less than 1,000. It goes by the night's number and the round alone, whatever was answered. The summary's adding up of the six, and comparing a score with par, are only tested.
 
 The replay (`replay.stet`):
 
@@ -121,7 +128,7 @@ The replay (`replay.stet`):
 
 The formula for clarity, which clues go by too, is only tested. It goes by the ripples alone, so now and then a passing taxi shades a detail's tip.
 
-The compiler also checks that the code for opening a replay from the recap, rolling it, scrubbing it, showing a choice's clue and going back to the summary never touches storage (`game.stet`).
+The compiler also checks that the code for opening a replay from the recap, rolling it, scrubbing it, showing a choice's clue and going back to the summary never touches storage (`game.stet`). The code for showing the list, leaving it and opening a night from it can only read storage (`views/recent_nights.stet`).
 
 ### Checked as it runs
 
@@ -150,6 +157,8 @@ Besides each deal, the page checks that a link's night and score are in range, a
 - That no line can break between a time and its unit (`site/test/line_breaks.mjs`).
 - That on the screen, no drawn mix of reloads, links and two tabs lights a sign twice, changes a replay or loses a score.
 - That the first result stands in a tab that slept, and that a night can be played with no room or with unreadable saves. `site/test/full_storage.mjs` fills a real browser's storage in the middle of a night, beside 200 others.
+- That a night from the list, at any stage, has the same screen and address as its link, and that "Back" returns to the same screen and saves.
+- That "Recent nights" fits on the first screen and the summary, and that every line and "Back" can be reached with no figure cut off, down to 320 by 480 and 568 by 300.
 - That the answer's place in the row is random.
 - The figures and sentences on the page, the keyboard, phones, links, and saved scores, even with two tabs, a tab that slept, or no room.
 
@@ -159,14 +168,14 @@ Nothing checks how the sounds sound. The game needs sight.
 
 | In site/src | What it has |
 |-|-|
-| rules/ | Signs, puddles, lineups, the taxis' timetable, the clock, scoring, clues and par, the replay and the journal of nights, with their claims |
+| rules/ | Signs, puddles, lineups, the taxis' timetable, the clock, scoring, clues and par, the replay, the journal of nights and their scorecards, with their claims |
 | signs/ | Eight designs, the shapes that they're bent from, and the dealer |
 | water/ | The ripples, which are a formula of place and time, and the Wasm that paints the reflection |
 | scene/ | The rest of the 2D canvas: street, taxis, rain and spotlight |
-| game.stet, timekeeper.stet, memory.stet, views/ | The page's state, clock and storage, and its markup |
+| game.stet, recent.stet, timekeeper.stet, memory.stet, views/ | The page's state, clock and storage, and its markup |
 
 To check it, run `stet prove --thorough` and `stet test --thorough --scripts`. The page's tests and its scripts need Chromium, on the PATH or at CHROME_PATH. To try every night:
 
     stet build slow/every_night.stet && tmp/every_night
 
-It uses Stet's look, icons and shortcuts. It leaves extra/data_table, since the recap is six pictures with nothing to sort, and widgets/dialog, since a modal would lock the choices that you need to see beside each message.
+It uses Stet's look, icons and shortcuts, and its dialog for the recent nights. A round's messages aren't dialogs, since a modal would lock the choices that you need to see beside them. It leaves extra/data_table: the recap is six pictures with nothing to sort, and each recent night is one button, in a fixed order, whose figures need no headings.
