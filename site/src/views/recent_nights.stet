@@ -11,7 +11,12 @@ pub view RecentNightsButton() {
   claim never uses Storage except [Storage.get]
 
   if recent.is_offered {
-    <button id="recent-nights" class="secondary" aria-haspopup="dialog" on.click={recent.show_list()}>
+    <button
+      id="recent-nights"
+      class="secondary"
+      aria-haspopup="dialog"
+      on.click={recent.show_list()}
+    >
       "Recent nights"
     </button>
   }
@@ -40,7 +45,9 @@ pub view RecentNights(nights: List<Progress>) {
       <button class="secondary" autofocus on.click={go_back()}>"Back"</button>
     </header>
     <ol>
-      for progress in nights key progress.number { <li><Line progress={progress} on.click={open(progress.number)}/></li> }
+      for progress in nights key progress.number {
+        <li><Line progress={progress} on.click={open(progress.number)}/></li>
+      }
     </ol>
     if nights.is_empty() { <p>"No nights are remembered any more."</p> }
   </dialog.Dialog>
