@@ -72,63 +72,64 @@ They rest on the browser's storage. That has no lock, so it can miss one of two 
 
 ### Proved
 
-The proofs are about values, mostly in `site/src/rules`, for calls that return. None of them says what's on the screen.
+The proofs cover the rules, which are mostly in `site/src/rules`, whenever those give an answer. **The page around them is only tested.** That's what it draws and says, how it times a press, reading its address, saving and reading back each step, following other tabs, and your best score.
 
-No lineup can exist that breaks these (`lineup.stet`, `sign.stet` and `puddle.stet`):
+The choices in every round (`lineup.stet`, `sign.stet` and `puddle.stet`):
 
 - Exactly one choice is the hanging sign, and it's the only one that's marked right.
-- Each choice has a whole tube that any other one lacks. That's as data, and that they also look different is only tested.
-- A tube that isn't in every choice lies wholly within what the calm puddle reflects, upside down, out to the edge of its glass. No water lies outside the part of the canvas that's painted as the pool.
-- All the choices have the same colors, and none has over 2% more glow than another. Glow is the length of every tube times its color's brightness. The brightnesses, and the light that's really painted, are only tested.
+- Of any two choices, each has a whole tube that the other lacks. That they also look different is only tested.
+- Every tube that tells choices apart lies wholly within what the calm puddle reflects, upside down.
+- All the choices have the same colors, and none has over 2% more glow than another. Glow is each tube's length times its color's brightness, added up. That this matches the light that you see is only tested.
 
-The dealer proposes signs, and these rules are checked on every deal. A sign that keeps them is never refused. That dealing always finds enough isn't proved, but it has been tried for every night (see below).
+These are checked on every deal, which never takes a sign that breaks them or refuses one that keeps them. That a deal always finds enough signs isn't proved, but it has been tried for every night (see below).
 
 The prize and the clock (`traffic.stet`, `clock.stet` and `water/ripples.stet`):
 
-- The prize runs from 1,000, at the first instant alone, down to 281. Waiting never raises it, a fresh taxi holds it, and it's lower once the water is half a percent calmer than it had been.
-- The water's roughness falls at every tick between taxis, and each taxi restores it. That's the figure that the prize goes by. Every round's taxis hit the water at just those times, but that the ripples follow the figure is only tested.
-- The latest right answer earns more than a blind guess does on average.
-- By the clock, the sign is dark until the first taxi. An answer can be timed from then until the last taxi and at no other time, to within a hundredth of a second. That the page and the painter go by this clock is only tested.
+- The prize is 1,000 only at the first instant, and falls to 281. Waiting never raises it, and a fresh taxi holds it. It drops once the water is half a percent calmer than it has yet been.
+- The prize goes by a figure for the water's roughness, which falls between taxis and is restored by each one. That the ripples follow this figure is only tested.
+- In every round, the taxis hit the water just when the prize takes them to. That this is after 3, 7 and 12 seconds is only tested.
+- Even the latest right answer earns more than a blind guess does on average.
+- The sign is dark until the first taxi. An answer counts only from then until the last taxi, 18 seconds later, and its time is kept to within 0.01 s.
 
 A night (`night.stet`):
 
-- Its rounds are those that its number names, in order, with 4, 4, 5, 5, 6 and 6 choices.
-- A round takes the first answer that names a choice. No round is skipped or scored twice, and no answer is changed or taken back.
+- Its number decides its six rounds, which have 4, 4, 5, 5, 6 and 6 choices.
+- The first answer in a round is the one that counts. No round is skipped or scored twice, and no answer is changed or taken back.
 - A right answer earns the prize, and any other earns nothing. The score starts at 0, goes up by just what each round earns, and is at most 6,000.
 
-The nights that are remembered (`progress.stet` and `journal.stet`):
+The nights that are remembered (`progress.stet` and `journal.stet`), where a *step* is lighting a sign, scoring it, leaving its replay or continuing the night:
 
-- No step changes a remembered result or makes a sign dark again. A sign lights only if it hasn't lit before, and a round is scored only if it has no result, in this tab or in what's saved.
-- A tab's step is refused if what's saved is further on. Otherwise a tab that agrees with what's saved may take any step that's due.
-- A night is dealt again with just the answers that were kept. Coming back scores a lit round as unanswered, and changes nothing else. A finished night takes no more steps.
-- A step puts its night first, and leaves the 199 others that were played most recently as they were.
-- A page opens its link's night, or else its own or the latest if that's unfinished, or else a new one. A new night isn't a remembered one.
-
-That the page saves every step, and reads back what it saved, is only tested.
+- No step changes a remembered result. No sign lights twice and no round is scored twice, going by this tab and by what's saved.
+- A tab that's behind what's saved can't take a step. One that's up to date can always take the next.
+- A night that you continue has just the answers that were kept. Continuing scores a sign that was left lit as unanswered, and changes no other result. A finished night takes no more steps.
+- A step makes its night the latest, and leaves the 199 next most recent as they were.
+- The night to open is the link's. With no link, it's the tab's own if that's unfinished, or else the latest if that is, or else a new one. A new night is never a remembered one.
 
 The recent nights (`journal.stet` and `scorecard.stet`):
 
-- They're the ten that were played most recently, or as many as there are, the latest first. Each has just the answers and the stage that its link opens.
-- A night's listed score is its score when it's dealt again with those answers. Its listed par is the sum of the pars of its scored rounds, and of no others.
-
-That the page shows those figures, keeps them up with other tabs and opens the night that was pressed is only tested.
+- They're the ten that were played most recently, or as many as there are, the latest first.
+- Each has the same answers and score as when its link opens it, and has got just as far.
+- Its par is the sum of the pars of its scored rounds, and of no others.
 
 Clues and par (`clues.stet`):
 
 - A clue is read at the first instant by which it has stayed 75% clear for 0.20 s, or else at 17.99 s.
-- Every wrong choice is ruled out, by the first clue to be read that it lacks, or the sign's earlier tube in a tie. The real sign never is.
-- The sign is readable from just the instant at which every wrong choice has been ruled out. The last one out is the lowest-numbered in a tie.
-- A round's par is the prize at that instant, from 281 up to less than 1,000. It goes by the night's number and the round alone, whatever was answered. The summary's adding up of the six, and comparing a score with par, are only tested.
+- Every wrong choice is ruled out by the first clue to be read that it lacks, or by the sign's earlier tube in a tie. The real sign is never ruled out.
+- The sign is readable from the instant at which the last wrong choice is ruled out. In a tie, the lowest-numbered counts as the last.
+- A round's par is the prize at that instant, which is from 281 to 999. It's the same whatever was answered. The summary's total of the six, and how your score compares with par, are only tested.
 
 The replay (`replay.stet`):
 
-- The deciding detail is in the real sign and under water. It's the clue that ruled out a wrong pick, or else the last wrong choice.
-- The replay ends at the first taxi after both your answer and the readable instant, so it takes in every choice's instant.
-- Its clarities are those of that detail in that round's water, and no instant in it has a higher one than the one that's called clearest. That's at least 75%, unless the replay runs to the last taxi.
+- The deciding detail is a tube of the real sign that the puddle reflects. It's the clue that ruled out your wrong pick, or else the clue that ruled out the last wrong choice.
+- The replay runs past the readable instant, so you can scrub to where any choice is ruled out. It ends at the first taxi after both that instant and your answer. That it has the right time for your answer, and how that compares with the clearest instant, are only tested.
+- The instant that's called clearest is the best in the replay, for that detail in that round's water. The detail is at least 75% clear then, unless the replay runs to the last taxi.
 
-The formula for clarity, which clues go by too, is only tested. It goes by the ripples alone, so now and then a passing taxi shades a detail's tip.
+Clues, par and the replay all go by one formula for how clear a tube is, and that it matches what you see is only tested. It takes in only the ripples, so now and then a passing taxi shades the tip of a detail that counts as clear.
 
-The compiler also checks that the code for opening a replay from the recap, rolling it, scrubbing it, showing a choice's clue and going back to the summary never touches storage (`game.stet`). The code for showing the list, leaving it and opening a night from it can only read storage (`views/recent_nights.stet`).
+The compiler also checks that these never save anything (`game.stet` and `views/recent_nights.stet`):
+
+- Opening a replay from the recap, watching or scrubbing it, showing a choice's clue, and going back to the summary.
+- Showing the recent nights, leaving the list, and opening a night from it.
 
 ### Checked as it runs
 
