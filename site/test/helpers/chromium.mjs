@@ -78,6 +78,8 @@ async function openTab(send, address, { width, height, pixelRatio }) {
       }
     },
     screenshot: async () => (await command("Page.captureScreenshot")).data,
+    // Restarts the browser's graphics process, as a driver's fault would.
+    resetGraphics: () => send("Browser.crashGpuProcess"),
   }
 }
 
@@ -86,7 +88,8 @@ export async function withChromium(site, work) {
   const server = await serve(site)
   const profile = await mkdtemp(join(tmpdir(), "puddle-"))
   const flags = ["--headless", "--remote-debugging-pipe", "--disable-background-networking",
-    "--force-color-profile=srgb", "--mute-audio", `--user-data-dir=${profile}`]
+    "--force-color-profile=srgb", "--mute-audio", "--disable-gpu-process-crash-limit",
+    `--user-data-dir=${profile}`]
 
   // Chromium's own sandbox isn't available to root. It opens nothing but this site.
   if (process.getuid?.() === 0) flags.push("--no-sandbox")
