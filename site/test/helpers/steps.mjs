@@ -22,3 +22,7 @@ export async function click(tab, selector) {
   const { x, y } = await find(tab, selector)
   await tab.click(x, y)
 }
+
+// What the game has saved, without the note that Stet keeps of its own build.
+export const saves = tab => tab.run(
+  () => Object.entries(localStorage).filter(([key]) => !key.startsWith("stet:")).sort())
