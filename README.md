@@ -17,6 +17,14 @@ A night is six signs, with more choices and rougher water as it goes on. At the 
 
 The prize falls from 1,000 to 281. For half a second after a round ends the choices do nothing, so that a late or double press can't move the replay. If the round ran out, nor does "Next sign".
 
+## A graphics reset
+
+A browser may reset its graphics, as after a driver's fault, which blanks every picture. Each is drawn again as soon as the browser has recovered, with no press. A round's clock runs on meanwhile.
+
+This must always hold:
+
+- A graphics reset changes no clock, score or save, and once the browser has recovered, you see what you'd have seen without it.
+
 ## Clues and par
 
 - **A clue** is a tube of the real sign that some choice lacks. It's read at the first instant by which it has stayed at least 75% clear for 0.20 s, so from 1.00 through 1.20 makes it read at 1.20. One that never does counts as read at 17.99 s.
@@ -155,6 +163,7 @@ Besides each deal, the page checks that a link's night and score are in range, a
 - That the water settles, that each taxi stirs it again and never calms it, that the reflection never jumps, and that every fragment gets a lull.
 - That a high clarity looks clear, and that the replay freezes at that instant and shows the water that the player saw.
 - That the clock counts the time for which the page is showing, at drawn frame rates, and for presses between frames that are far apart (`site/test/slow_frames.mjs`).
+- That after a real graphics reset on any screen, or the loss of any one canvas, the pictures, words and saves are those of a game that had none (`site/test/graphics_reset.mjs`).
 - That no line can break between a time and its unit (`site/test/line_breaks.mjs`).
 - That on the screen, no drawn mix of reloads, links and two tabs lights a sign twice, changes a replay or loses a score.
 - That the first result stands in a tab that slept, and that a night can be played with no room or with unreadable saves. `site/test/full_storage.mjs` fills a real browser's storage in the middle of a night, beside 200 others.

@@ -13,7 +13,12 @@ pub const pool_top = frame_height - F64(pool_height)
 
 pub type Pen = CanvasRenderingContext2D
 
+// When the browser resets its graphics, each canvas comes back blank, in its own time and with its
+// pen as new. This counts those, in sight or not. A <canvas> has it in its key, to start afresh.
+pub var canvases_restored = 0
+
 pub fn pen_of(canvas: HTMLCanvasElement) -> Pen {
+  canvas.on_contextrestored(_ => @canvases_restored += 1)
   canvas.get_context("2d") else panic("nothing else has taken this canvas")
 }
 

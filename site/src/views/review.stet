@@ -65,7 +65,7 @@ view Moment(replay: Replay, at: Tick, label: Str, ...button) {
   >
     // Another tab's result can take this replay's place, and a canvas is drawn only once.
     <canvas
-      key="{game.index}/{replay.rival}/{at}"
+      key="{game.index}/{replay.rival}/{at}/{frame.canvases_restored}"
       width="280"
       height="280"
       aria-hidden="true"

@@ -8,10 +8,11 @@ import ../scene/title { title_scene }
 
 pub view Street() {
   live is_title = game.phase == :title
+  live subject = if @is_title { "title" } else { "{game.night.number}/{game.index}" }
 
   <canvas
     class="street"
-    key={if @is_title { "title" } else { "{game.night.number}/{game.index}" }}
+    key="{@subject}/{frame.canvases_restored}"
     role="img"
     aria-label="A neon sign's upside-down reflection in a puddle"
     on.mount={await animate(element, if @is_title { title_scene() } else { Scene.of(game.round) })}
