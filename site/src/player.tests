@@ -4,6 +4,7 @@ import json
 import test_tabs { BrowserTab, TestColor, css, open_blank_tab, wait }
 import ./rules/night { Answer, NightNumber, RoundIndex, deal_round }
 import ./rules/progress { Progress, Stage }
+import ./rules/traffic { Tick }
 
 pub fn open_game(address: Str = "/?night=1", browser: Str = "tab") -> BrowserTab {
   tab = open_blank_tab(browser: browser)
@@ -55,9 +56,14 @@ pub fn figure(tab: BrowserTab, name: Str) -> Text { tab.texts(css(".{name} b")).
 // The sign that's been reached, and the score.
 pub fn standing(tab: BrowserTab) -> (Text, Text) { (figure(tab, "progress"), figure(tab, "score")) }
 
-// A night in which these signs were picked, each at 0.2 seconds.
-pub fn played(number: NightNumber, signs: [Int], stage: Stage = :finished) -> Progress {
-  Progress { number, answers: signs.map(sign => some(Answer { choice: sign - 1, at: 20 })), stage }
+// A night in which these signs were picked, each at the same tick.
+pub fn played(
+  number: NightNumber,
+  signs: [Int],
+  stage: Stage = :finished,
+  at: Tick = 20,
+) -> Progress {
+  Progress { number, answers: signs.map(sign => some(Answer { choice: sign - 1, at })), stage }
 }
 
 // Saves these nights as another tab would, the latest first.

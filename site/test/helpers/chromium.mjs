@@ -1,4 +1,4 @@
-// Opens the built site in Chromium, with a clock that moves only when it's told to.
+// Opens the built site in Chromium. Its clock moves only when it's told to, unless it's `isLive`.
 import { spawn } from "node:child_process"
 import { once } from "node:events"
 import { mkdtemp, readFile, rm } from "node:fs/promises"
@@ -53,7 +53,7 @@ function connect(chromium, errors) {
   })
 }
 
-async function openTab(send, address, { width, height, pixelRatio }) {
+async function openTab(send, address, { width, height, pixelRatio, isLive = false }) {
   const { targetId } = await send("Target.createTarget", { url: "about:blank" })
   const { sessionId } = await send("Target.attachToTarget", { targetId, flatten: true })
   const command = (method, params) => send(method, params, sessionId)
@@ -61,9 +61,12 @@ async function openTab(send, address, { width, height, pixelRatio }) {
   await command("Runtime.enable")
   await command("Emulation.setDeviceMetricsOverride",
     { width, height, deviceScaleFactor: pixelRatio, mobile: false })
-  await command("Page.addScriptToEvaluateOnNewDocument", { source: `(${takeOverFrames})()` })
+  if (!isLive) {
+    await command("Page.addScriptToEvaluateOnNewDocument", { source: `(${takeOverFrames})()` })
+  }
   await command("Page.navigate", { url: address })
   return {
+    command,
     // Calls a function in the page.
     async run(work, ...values) {
       const expression = `(${work})(...${JSON.stringify(values)})`
