@@ -132,21 +132,35 @@ test "a round that runs out has a replay of all of it" {
 }
 
 // Any control may be where a choice was, or have the focus that it had.
-test "as a round runs out, nothing that's pressed leaves its replay until half a second later" {
+test "as a round runs out, nothing that's pressed moves or leaves its replay for half a second" {
   set_time_limit(120s)
   tab = start_night()
   watch_until(tab, 18200ms + each(0ms, 400ms))
+  replay = tab.screen()
+  expect tab.is_visible("The last taxi beat you to it")
   for key in ["enter", "space", "1"] {
     tab.press(key)
-    expect tab.is_visible("The last taxi beat you to it")
+    expect tab.screen() == replay
   }
 
+  tab.press_in("Replay time", "left")
+  expect tab.screen() == replay
   for control in tab.bounding_boxes(css("button, input")) {
-    tab.finger_down(css("body"), control.x + control.width / 2.0, control.y + control.height / 2.0)
+    (x, y) = (control.x + control.width / 2.0, control.y + control.height / 2.0)
+    tab.finger_down(css("body"), x, y)
     tab.finger_up()
-    expect tab.is_visible("The last taxi beat you to it")
+    expect tab.screen() == replay
+    tab.point_at(css("body"), x, y)
+    tab.pointer_down()
+    tab.pointer_up()
+    expect tab.screen() == replay
   }
 
+  // This one slides along the timeline.
+  tab.finger_down("Replay time", 100, 10)
+  tab.finger_move("Replay time", 200, 10)
+  tab.finger_up()
+  expect tab.screen() == replay
   wait(500ms)
   tab.click("Next sign")
   expect tab.is_visible("Hail a taxi")

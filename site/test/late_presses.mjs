@@ -1,0 +1,55 @@
+#!/usr/bin/env node
+// However slow the device, it's when a press was made that counts. Here the page hears of presses
+// seconds after they were made, when the replay has frozen and any timer has long since ended.
+import assert from "node:assert/strict"
+import { setTimeout as sleep } from "node:timers/promises"
+import { withChromium } from "./helpers/chromium.mjs"
+import { click, enter, lightThirdSign, openPhone, tap, texts, waitFor } from "./helpers/live.mjs"
+import { saves } from "./helpers/steps.mjs"
+
+const everything = async tab => [await saves(tab), await texts(tab, "main"),
+  await tab.run(() => document.querySelector("input")?.value)]
+
+async function changesAnything(tab, press, spot, madeAt) {
+  const before = JSON.stringify(await everything(tab))
+  await press(tab, spot, madeAt)
+  await sleep(300)
+  return JSON.stringify(await everything(tab)) !== before
+}
+
+const waitForFreeze = tab => waitFor(tab, ".moment.clearest[aria-pressed=true]")
+
+const faults = []
+const errors = await withChromium(process.env.SITE, async openTab => {
+  const tab = await openPhone(openTab, 390, 750)
+
+  // This spot is on the first choice, and then on the timeline.
+  const spot = { x: 110, y: 500 }
+  for (const press of [tap, click, enter]) {
+    await lightThirdSign(tab)
+    await tab.run(() => document.querySelector(".choice").focus())
+    const start = Date.now()
+    await press(tab, spot, start)
+    await waitForFreeze(tab)
+    if (await changesAnything(tab, press, spot, start + 450)) {
+      faults.push(`a repeat by ${press.name} was taken`)
+    } else if (!await changesAnything(tab, press, spot, start + 550)) {
+      faults.push(`a later ${press.name} was lost`)
+    }
+  }
+
+  // The taxi takes 1.3 seconds to come, and the round lasts 18.
+  const justTooLate = await lightThirdSign(tab) + 19_400
+  await waitForFreeze(tab)
+  for (const control of [".moment.ended", ".replaying .ghost", "input", ".choice", ".primary"]) {
+    for (const press of [tap, click, enter]) {
+      const spot = await waitFor(tab, control)
+      await tab.run(control => document.querySelector(control).focus(), control)
+      if (await changesAnything(tab, press, spot, justTooLate)) {
+        return faults.push(`as the round ran out, ${control} took a ${press.name}`)
+      }
+    }
+  }
+})
+assert.deepEqual(faults, [])
+assert.deepEqual(errors, [])
