@@ -214,11 +214,14 @@ test "on the smallest phones, Back and every line can be pressed" {
   tab = open_widest_list("/?night=999999")
   tab.resize(width, height)
   for place in 1..=10 {
+    wait(500ms)
     tab.click(css(".recent li:nth-child({place}) button"))
     expect tab.address() == "/?night={if place == 1 { 888_888 } else { 1_000_001 - place }}"
+    wait(500ms)
     tab.click("Recent nights")
   }
 
+  wait(500ms)
   tab.click("Back")
   expect tab.count(css(".recent")) == 0
 }

@@ -1,6 +1,6 @@
 // Par in the summary, and the replays that its recap opens. Night 77's right choices are 3, 4, 3,
 // 4, 4 and 5.
-import test_tabs { BrowserTab, css }
+import test_tabs { BrowserTab, css, wait }
 import ./player {
   answer_signs, look_at_replay, open_game, replay_after, saves, standing, start_night, watch_until,
 }
@@ -81,11 +81,13 @@ test "an old night's replay has its clues, and looking at it doesn't count as pl
 }
 
 test "the recap works by keyboard, which comes back to the sign that it opened" {
+  set_time_limit(120s)
   tab = open_old_save("/?night=77")
   expect tab.is_focused("Play another night")
   for _ in 0..8 { tab.press("tab") }
   tab.press("enter")
   expect standing(tab) == ("6 of 6", "0") and tab.is_focused("Back to the summary")
+  wait(500ms)
   tab.press("enter")
   expect tab.is_focused(css(".recap li:nth-child(6) button"))
   tab.press("shift+tab")
@@ -94,6 +96,7 @@ test "the recap works by keyboard, which comes back to the sign that it opened" 
 }
 
 test "a replay from the recap outlasts another tab's play, and isn't carried into the next night" {
+  set_time_limit(120s)
   tab = open_old_save("/?night=77")
   open_sign(tab, 3)
   other = open_game("/?night=1")

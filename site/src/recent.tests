@@ -136,7 +136,9 @@ test "a night that there was no room to save isn't offered" {
 
 fn choose(tab: BrowserTab, night: Int) { tab.click(css(".name span", text: "Night {night}")) }
 
+// The wait keeps these presses, and those that follow, from repeating any that came before.
 fn open_from_list(tab: BrowserTab, night: Int) {
+  wait(500ms)
   tab.click("Recent nights")
   choose(tab, night)
 }
@@ -153,7 +155,9 @@ test "a night that's chosen by keyboard has its summary and replays, and outlast
   finish_with_ones(tab, 1)
   tab.visit("/")
   saved = saves(tab)
-  for key in ["tab", "enter", "tab", "tab", "enter"] { tab.press(key) }
+  for key in ["tab", "enter"] { tab.press(key) }
+  wait(500ms)
+  for key in ["tab", "tab", "enter"] { tab.press(key) }
   summary: List<Text> = [
     "3,846",
     "You read 6 of 6 signs. Your best is 3,846.",

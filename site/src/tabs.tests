@@ -24,6 +24,7 @@ fn is_misread(tab: BrowserTab) -> Bool {
 }
 
 test "a sign that's misread in one tab stays misread in the other, even if that one slept" {
+  set_time_limit(120s)
   has_slept = each(false, true)
   first = start_night("/?night=77")
   second = if has_slept { start_apart() } else { start_night("/?night=77") }

@@ -25,6 +25,11 @@ function takeOverFrames() {
   window.requestAnimationFrame = callback => (waiting.set(++lastId, callback), lastId)
   window.cancelAnimationFrame = id => waiting.delete(id)
   performance.now = () => now
+
+  // The clock may stand still between clicks, so each is dated a second later, to be no repeat.
+  let clicks = 0
+  addEventListener("pointerdown", () => clicks++, { capture: true })
+  Object.defineProperty(Event.prototype, "timeStamp", { get: () => now + 1000 * clicks })
   window.passWithNoFrame = gapMs => { now += gapMs }
   window.showFrame = async gapMs => {
     const due = waiting
