@@ -15,7 +15,18 @@ It's written in Stet, whose pages are experimental. It needs Node 22.15 or later
 
 A night is six signs, with more choices and rougher water as it goes on. At the end you can set your score against par, open any sign's replay from the recap, and copy a link that gives a friend the same night. Your best score stays in your browser, and "Recent nights" takes you back to any of your last ten.
 
-The prize falls from 1,000 to 281. For half a second after a round ends the choices do nothing, so that a late or double press can't move the replay. If the round ran out, nor does "Next sign".
+The prize falls from 1,000 to 281. For half a second after a round ends the choices do nothing, so that a press that was meant as an answer can't show a clue.
+
+## Double and late presses
+
+- **When a press changes the screen, a repeat within half a second does nothing.** A repeat is the same key, or a tap or click within 48 pixels across and down. Opening or closing "Recent nights" changes the screen, and "Sound" and scrubbing don't. Other presses work as usual.
+- **For half a second after a round runs out, no press does anything,** so none moves or leaves its replay. That's counted from when the page ends the round, which on a slow device may be a frame after 18 seconds.
+- **Both go by when you press, however slow the device is.** The half second runs from when the first press acts, which for a tap or click is as you let go. A press that begins within it does nothing, however long you hold it.
+- **An answer to a lit sign is never ignored.**
+
+This must always hold:
+
+- A double press that changes the screen leaves the game, and what's remembered, just as one press would, by touch, mouse or keyboard.
 
 ## A graphics reset
 
@@ -134,6 +145,11 @@ The replay (`replay.stet`):
 
 Clues, par and the replay all go by one formula for how clear a tube is, and that it matches what you see is only tested. It takes in only the ripples, so now and then a passing taxi shades the tip of a detail that counts as clear.
 
+Double and late presses (`press.stet`), given when each was made and which ones changed the screen:
+
+- No press is ignored while a sign is lit. Nor is one that's half a second or more after the round ran out and after every press that changed the screen.
+- At other times, a press is ignored within half a second of the round's running out, and so is a key within half a second of its changing the screen. Which taps are at about the same spot, noticing that the screen has changed, and stopping the press are only tested.
+
 The compiler also checks that these never save anything (`game.stet` and `views/recent_nights.stet`):
 
 - Opening a replay from the recap, watching or scrubbing it, showing a choice's clue, and going back to the summary.
@@ -163,6 +179,8 @@ Besides each deal, the page checks that a link's night and score are in range, a
 - That the water settles, that each taxi stirs it again and never calms it, that the reflection never jumps, and that every fragment gets a lull.
 - That a high clarity looks clear, and that the replay freezes at that instant and shows the water that the player saw.
 - That the clock counts the time for which the page is showing, at drawn frame rates, and for presses between frames that are far apart (`site/test/slow_frames.mjs`).
+- That at every change of screen, a double press by finger, mouse or key leaves the same screen, focus and saves as one press, and that no control moves or leaves the replay of a round that has just run out.
+- That those rules go by when you press, on a processor that's slowed up to 6 times (`site/test/slow_presses.mjs`), and for presses that the page hears of seconds late (`site/test/late_presses.mjs`).
 - That after a real graphics reset on any screen, or the loss of any one canvas, the pictures, words and saves are those of a game that had none (`site/test/graphics_reset.mjs`).
 - That no line can break between a time and its unit (`site/test/line_breaks.mjs`).
 - That on the screen, no drawn mix of reloads, links and two tabs lights a sign twice, changes a replay or loses a score.
@@ -178,11 +196,11 @@ Nothing checks how the sounds sound. The game needs sight.
 
 | In site/src | What it has |
 |-|-|
-| rules/ | Signs, puddles, lineups, the taxis' timetable, the clock, scoring, clues and par, the replay, the journal of nights and their scorecards, with their claims |
+| rules/ | Signs, puddles, lineups, the taxis' timetable, the clock, scoring, clues and par, the replay, which presses are ignored, the journal of nights and their scorecards, with their claims |
 | signs/ | Eight designs, the shapes that they're bent from, and the dealer |
 | water/ | The ripples, which are a formula of place and time, and the Wasm that paints the reflection |
 | scene/ | The rest of the 2D canvas: street, taxis, rain and spotlight |
-| game.stet, recent.stet, timekeeper.stet, memory.stet, views/ | The page's state, clock and storage, and its markup |
+| game.stet, recent.stet, timekeeper.stet, presses.stet, memory.stet, views/ | The page's state, clock, presses and storage, and its markup |
 
 To check it, run `stet prove --thorough` and `stet test --thorough --scripts`. The page's tests and its scripts need Chromium, on the PATH or at CHROME_PATH. To try every night:
 

@@ -1,7 +1,9 @@
+import browser
 import icons { Icon }
 import site
 import widgets/shortcuts
 import ./game
+import ./presses
 import ./recent
 import ./sound
 import ./views/choices { Choices }
@@ -24,7 +26,13 @@ view Page() {
 
   <main
     class="game dark is-{game.phase.name}"
+    on.mount={presses.stop_ignored(element)}
+    on.pointerdown={presses.pointer_down(event)}
+    on.pointerup={presses.let_go(event.time_stamp)}
+    on.keyup={presses.let_go(event.time_stamp)}
     on.keydown={
+      if not presses.key_down(event) { return }
+
       // The key that gave the answer may still be held down.
       if event.repeat and game.phase == :reviewing { return }
       if @listener.press(event, @number_keys) is some(choice) { game.choose(choice) }

@@ -1,4 +1,5 @@
 // What's happening on the page, and the clock that drives it.
+import browser
 import storage
 import ./challenge { keep_in_address, link_in_address, linked_night, own_night }
 import ./memory { journal_key, recall }
@@ -50,6 +51,9 @@ pub var clock = if @phase == :title { title_opening } else { long_before }
 
 // Answers are taken from the first splash until the last.
 pub live now: Tick? = if @phase == :watching { tick_at(@clock) } else { none }
+
+// When a round last ran out, in milliseconds on the clock that presses are timed by.
+pub var ran_out_at: F64? = none
 
 pub live replay: Replay? = if @phase == :reviewing {
   @night.outcomes.get(@index).map(outcome => Replay(outcome))
@@ -222,7 +226,7 @@ fn examine(choice: Int) {
 }
 
 pub fn move_on() {
-  if @phase != :reviewing or hold_replay.running { return }
+  if @phase != :reviewing { return }
   @is_new_best = take_step(:move_on)
     and @phase == :finished
     and (@best_night.value, @best) == (@night.number, @night.score())
@@ -291,19 +295,12 @@ fn run_round(seconds: F64) {
   @clock += seconds
   if @night.round.water.taxis.any(taxi => before < taxi.hits_at <= @clock) { sound.splash() }
   if has_run_out(@clock) {
+    @ran_out_at = window.performance.now()
     settle(none)
-    hold_replay()
   }
 }
 
-// An answer that's just too late may land on "Next sign", so that does nothing while this runs.
-action hold_replay() {
-  restart if running
-
-  await sleep(500ms)
-}
-
-// A late or a double press would move the replay, so the choices do nothing as a round ends.
+// A press that was meant as an answer would show a clue, so the choices do nothing as a round ends.
 action hold_choices() {
   restart if running
 

@@ -4,7 +4,9 @@
 import assert from "node:assert/strict"
 import { setTimeout as sleep } from "node:timers/promises"
 import { withChromium } from "./helpers/chromium.mjs"
-import { click, enter, lightThirdSign, openPhone, tap, texts, waitFor } from "./helpers/live.mjs"
+import {
+  click, enter, lightThirdSign, night77, openPhone, tap, texts, visit, waitFor,
+} from "./helpers/live.mjs"
 import { saves } from "./helpers/steps.mjs"
 
 const everything = async tab => [await saves(tab), await texts(tab, "main"),
@@ -35,6 +37,18 @@ const errors = await withChromium(process.env.SITE, async openTab => {
       faults.push(`a repeat by ${press.name} was taken`)
     } else if (!await changesAnything(tab, press, spot, start + 550)) {
       faults.push(`a later ${press.name} was lost`)
+    }
+  }
+
+  // This button is outside the list that it opens, where a press would close it.
+  for (const press of [tap, click]) {
+    await visit(tab, "?night=1", [night77("lit")])
+    const [button, start] = [await waitFor(tab, "#recent-nights"), Date.now()]
+    await press(tab, button, start)
+    await waitFor(tab, ".recent")
+    await sleep(600)
+    if (await changesAnything(tab, press, button, start + 450)) {
+      faults.push(`a repeat by ${press.name} closed the list`)
     }
   }
 

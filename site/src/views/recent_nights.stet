@@ -1,6 +1,7 @@
 // The list of recent nights, and the button that shows it.
 import widgets/dialog
 import ../game
+import ../presses
 import ../recent
 import ../rules/night { NightNumber }
 import ../rules/progress { Progress }
@@ -39,7 +40,16 @@ pub view RecentNights(nights: List<Progress>) {
     Window.focus("main-button")
   }
 
-  <dialog.Dialog class="recent" aria-labelledby="recent-title" on.close={go_back()}>
+  // The page's own handlers don't hear the presses in a dialog.
+  <dialog.Dialog
+    class="recent"
+    aria-labelledby="recent-title"
+    on.close={go_back()}
+    on.pointerdown={presses.pointer_down(event)}
+    on.pointerup={presses.let_go(event.time_stamp)}
+    on.keyup={presses.let_go(event.time_stamp)}
+    on.keydown={_ = presses.key_down(event)}
+  >
     <header>
       <h2 id="recent-title">"Recent nights"</h2>
       <button class="secondary" autofocus on.click={go_back()}>"Back"</button>

@@ -2,6 +2,7 @@
 import browser
 import icons { Icon }
 import ../game
+import ../presses
 import ../rules/clarity { full_clarity }
 import ../rules/replay { Replay, ended_at }
 import ../rules/traffic { Tick, seconds_of }
@@ -116,7 +117,7 @@ view Timeline(replay: Replay) {
       min="0"
       max={@last}
       value={game.shown_tick}
-      on.input={game.freeze(value)}
+      on.input={if presses.may_slide() { game.freeze(value) }}
     />
   </div>
 }
