@@ -1,6 +1,6 @@
 // Which presses do nothing, because they were aimed at a screen that has gone.
 
-// A spot is in CSS pixels from the window's corner. Voice control may click with neither.
+// A spot is in CSS pixels from the window's corner. Voice control may click with no key or spot.
 pub type Source = key(Text) | spot(x: F64, y: F64) | unknown
 
 // `at` is when the player pressed, in milliseconds, however long the page took to hear of it.
