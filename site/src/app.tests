@@ -116,3 +116,10 @@ test "sound can be turned off, and stays off" {
   tab.reload()
   expect tab.attribute("Sound", "aria-pressed") == "false"
 }
+
+test "turning the sound off in one tab turns it off in another" {
+  (first, second) = (open_game(), open_game())
+  expect second.attribute("Sound", "aria-pressed") == "true"
+  first.click("Sound")
+  expect second.attribute("Sound", "aria-pressed") == "false"
+}

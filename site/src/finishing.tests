@@ -131,3 +131,16 @@ test "a damaged link still gives a game, with nobody to beat" {
   tab.click("Start the night")
   expect tab.count(css(".choice")) == 4
 }
+
+test "the summary ranks the night by its score" {
+  set_time_limit(120s)
+  (signs, time, rank, score) = each(
+    ([3, 1, 1, 1, 1, 1], 200ms, "Soaked to the socks", "976"),
+    ([3, 4, 1, 1, 1, 1], 200ms, "Window shopper", "1,952"),
+    ([3, 4, 3, 4, 4, 5], 200ms, "Puddle oracle", "5,856"),
+    ([3, 4, 3, 4, 4, 5], 3200ms, "Veteran cabbie", "3,846"),
+  )
+  tab = start_night("/?night=77")
+  answer_signs(tab, signs, time)
+  expect tab.texts(css(".summary h2, .total")) == [rank, score]
+}

@@ -93,3 +93,19 @@ test "a reload keeps the tab's own night, though another has been played since" 
   tab.visit("/")
   expect standing(tab) == ("2 of 6", "976")
 }
+
+test "a finished night counts in the address only as a link, and a friend's score only with one" {
+  set_time_limit(120s)
+  tab = start_night("/?night=77")
+  answer_signs(tab, [3, 4, 3, 4, 4, 5], 3200ms)
+  tab.visit("/?night=1")
+  tab.click("Start the night")
+  answer_signs(tab, [3], 1200ms)
+  tab.visit("/?playing=77")
+  expect standing(tab) == ("2 of 6", "856") and tab.is_visible("Continue the night")
+  expect tab.address() == "/?playing=1"
+  tab.visit("/?night=77&playing=1")
+  expect tab.texts(css(".total")) == ["3,846"]
+  tab.visit("/?playing=1&beat=3000")
+  expect standing(tab) == ("2 of 6", "856") and not tab.screen().contains("friend")
+}

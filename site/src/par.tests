@@ -101,3 +101,27 @@ test "choices are struck out as the replay rolls, the player's own pick included
   wait(2s)
   expect struck(tab) == ["1", "2", "4"] and tab.texts(css(".struck .tag")) == ["Your pick"]
 }
+
+test "a round that runs out has a close-up of its last chance, which takes the replay there" {
+  tab = start_night("/?night=77")
+  watch_until(tab, 18200ms)
+  expect tab.texts(css(".moment :is(small, b)"))
+    == ["Clearest", "17.84 s", "Last chance", "17.99 s"]
+  expect tab.texts(css(".label")) == ["Clearest", "End", "Readable"]
+  wait(1s)
+  tab.click(css(".moment small", text: "Last chance"))
+  expect tab.value("Replay time") == "1799" and struck(tab) == ["1", "2", "4"]
+  expect tab.texts(css(".moment[aria-pressed=true] small")) == ["Last chance"]
+}
+
+test "the timeline can be scrubbed by the arrows, Home and End" {
+  tab = replay_after([3], 200ms)
+  wait(2s)
+  expect tab.value("Replay time") == "282"
+  tab.press_in("Replay time", "left")
+  expect tab.value("Replay time") == "281"
+  tab.press("home")
+  expect tab.value("Replay time") == "0" and struck(tab) == []
+  tab.press("end")
+  expect tab.value("Replay time") == "299" and struck(tab) == ["1", "2", "4"]
+}

@@ -123,3 +123,31 @@ test "a double click on a sign in the recap only opens its replay" {
   tab.double_click(css(".recap li:nth-child({each(1, 3, 6)}) button"))
   expect tab.is_visible("Back to the summary") and tab.is_visible("Press a sign to see its clue.")
 }
+
+test "a number key works at once in a replay that's opened from the recap" {
+  set_time_limit(120s)
+  tab = finish_rightly()
+
+  // The choices are still out of use from the last round's end.
+  wait(500ms)
+  open_sign(tab, 1)
+  wait(100ms)
+  tab.press("1")
+  wait(2s)
+  expect tab.value("Replay time") == "177" and tab.is_visible("The green stripe rules out sign 1.")
+}
+
+test "with reduced motion, a replay from the recap opens frozen, but can still be watched again" {
+  set_time_limit(120s)
+  tab = finish_rightly()
+  tab.set_reduced_motion(true)
+  open_sign(tab, 1)
+  expect tab.value("Replay time") == "373"
+  wait(1s)
+  tab.click("Watch again")
+  expect tab.value("Replay time") == "253"
+  wait(1s)
+  expect tab.value("Replay time") == "323"
+  wait(2s)
+  expect tab.value("Replay time") == "373"
+}
