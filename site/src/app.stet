@@ -1,9 +1,8 @@
-import browser
 import icons { Icon }
 import site
 import widgets/shortcuts
 import ./game
-import ./presses
+import ./presses { GuardedPage }
 import ./recent
 import ./sound
 import ./views/choices { Choices }
@@ -24,17 +23,10 @@ live number_keys = List.filled_by(game.round.puzzle.lineup.choices.size, i => {
 view Page() {
   var listener = shortcuts.Listener()
 
-  <main
+  <GuardedPage
     class="game dark is-{game.phase.name}"
-    on.mount={presses.stop_ignored(element)}
-    on.pointerdown={presses.pointer_down(event)}
-    on.pointerup={presses.let_go(event.time_stamp)}
-    on.keyup={presses.let_go(event.time_stamp)}
     on.keydown={
-      if not presses.key_down(event) { return }
-
-      // The key that gave the answer may still be held down.
-      if event.repeat and game.phase == :reviewing { return }
+      if presses.judge_shortcut(event) == :ignore { return }
       if @listener.press(event, @number_keys) is some(choice) { game.choose(choice) }
     }
   >
@@ -53,7 +45,7 @@ view Page() {
       <Choices/>
     }
     if recent.listed is some(nights) { <RecentNights nights={nights}/> }
-  </main>
+  </GuardedPage>
 }
 
 view Header() {

@@ -1,8 +1,8 @@
 // What's happening on the page, and the clock that drives it.
-import browser
 import storage
 import ./challenge { keep_in_address, link_in_address, linked_night, own_night }
 import ./memory { journal_key, recall }
+import ./round_end
 import ./rules/clock { has_run_out, is_lit, tick_at }
 import ./rules/clues { Ruling, pars_in }
 import ./rules/night { Answer, NightNumber, RoundIndex, last_night, rounds_in_a_night }
@@ -52,9 +52,6 @@ pub var clock = if @phase == :title { title_opening } else { long_before }
 // Answers are taken from the first splash until the last.
 pub live now: Tick? = if @phase == :watching { tick_at(@clock) } else { none }
 
-// When a round last ran out, in milliseconds on the clock that presses are timed by.
-pub var ran_out_at: F64? = none
-
 pub live replay: Replay? = if @phase == :reviewing {
   @night.outcomes.get(@index).map(outcome => Replay(outcome))
 } else {
@@ -71,7 +68,7 @@ pub var examined: Int? = none
 pub live spotlit: Ruling? =
   @replay.map(shown => shown.solution.ruling_for(@examined else shown.rival))
 
-pub live can_choose = @now is not none or (@phase == :reviewing and not hold_choices.running)
+pub live can_choose = @now is not none or (@phase == :reviewing and not round_end.are_choices_held)
 
 // A round's sign is dark until it's being timed, and its answer is shown only once it's been
 // scored.
@@ -106,7 +103,7 @@ task remember_own_night {
 
 // Goes to the screen for a night's stage.
 fn show(take progress: Progress) {
-  if progress.answers.size > @progress.answers.size { hold_choices() }
+  if progress.answers.size > @progress.answers.size { round_end.hold_choices() }
   @progress = progress
   @recapped = none
   match @progress.stage {
@@ -295,16 +292,9 @@ fn run_round(seconds: F64) {
   @clock += seconds
   if @night.round.water.taxis.any(taxi => before < taxi.hits_at <= @clock) { sound.splash() }
   if has_run_out(@clock) {
-    @ran_out_at = window.performance.now()
+    round_end.note_running_out()
     settle(none)
   }
-}
-
-// A press that was meant as an answer would show a clue, so the choices do nothing as a round ends.
-action hold_choices() {
-  restart if running
-
-  await sleep(500ms)
 }
 
 fn roll_replay(seconds: F64) {

@@ -1,7 +1,6 @@
 // The list of recent nights, and the button that shows it.
-import widgets/dialog
 import ../game
-import ../presses
+import ../presses { GuardedDialog }
 import ../recent
 import ../rules/night { NightNumber }
 import ../rules/progress { Progress }
@@ -40,16 +39,7 @@ pub view RecentNights(nights: List<Progress>) {
     Window.focus("main-button")
   }
 
-  // The page's own handlers don't hear the presses in a dialog.
-  <dialog.Dialog
-    class="recent"
-    aria-labelledby="recent-title"
-    on.close={go_back()}
-    on.pointerdown={presses.pointer_down(event)}
-    on.pointerup={presses.let_go(event.time_stamp)}
-    on.keyup={presses.let_go(event.time_stamp)}
-    on.keydown={_ = presses.key_down(event)}
-  >
+  <GuardedDialog class="recent" aria-labelledby="recent-title" on.close={go_back()}>
     <header>
       <h2 id="recent-title">"Recent nights"</h2>
       <button class="secondary" autofocus on.click={go_back()}>"Back"</button>
@@ -60,7 +50,7 @@ pub view RecentNights(nights: List<Progress>) {
       }
     </ol>
     if nights.is_empty() { <p>"No nights are remembered any more."</p> }
-  </dialog.Dialog>
+  </GuardedDialog>
 }
 
 view Line(progress: Progress, ...button) {

@@ -117,7 +117,7 @@ view Timeline(replay: Replay) {
       min="0"
       max={@last}
       value={game.shown_tick}
-      on.input={if presses.may_slide() { game.freeze(value) }}
+      on.input={if presses.judge_slide() == :allow { game.freeze(value) }}
     />
   </div>
 }
