@@ -1,32 +1,28 @@
-// The night in the page's address. A link lets a friend play the same one, with a score to beat.
+// A challenge is a link that gives a friend the same night, with a score to beat.
 import browser
-import router
+import ./address
 import ./rules/night { Night, NightNumber, rounds_in_a_night }
 import ./rules/traffic { top_prize }
 
 type Score = Int where 0 <= it <= rounds_in_a_night * top_prize
 
-pub fn linked_night() -> NightNumber? { NightNumber.of(try number_in_address("night")) }
-
-// A night that no link named is noted in the address, so that a reload comes back to it. Unlike a
-// link, the note stops counting once the night is finished, so a bookmark doesn't get stuck there.
-pub fn own_night() -> NightNumber? { NightNumber.of(try number_in_address("playing")) }
-
-pub fn keep_in_address(night: NightNumber) {
-  if linked_night() != night { router.replace("?playing={night}") }
-}
-
-// Makes the address the night's own link, with no score to beat.
-pub fn link_in_address(night: NightNumber) { router.replace("?night={night}") }
-
 // The friend's score, if this is the night that they sent.
 pub fn score_to_beat(night: NightNumber) -> Int? {
-  if linked_night() != night { return none }
-  try Score.of(try number_in_address("beat"))
+  if address.linked_night() != night { return none }
+  try Score.of(try address.number_named("beat"))
 }
 
-fn number_in_address(name: Str) -> Int? { (try router.query(name)).to_int() }
+// What the summary says of the link. It outlasts a look at a replay, but not a change of night.
+pub var notice = ""
 
-pub fn link_to(night: Night) -> Text {
-  "{window.location.origin}{window.location.pathname}?night={night.number}&beat={night.score()}"
+pub fn copy_link(night: Night) {
+  page = "{window.location.origin}{window.location.pathname}"
+  link = "{page}?night={night.number}&beat={night.score()}"
+  @notice = if await Clipboard.write(link) {
+    "Link copied. It has these same signs, and your score to beat."
+  } else {
+    "Send them this link: {link}"
+  }
 }
+
+pub fn clear_notice() { @notice = "" }

@@ -1,6 +1,7 @@
 // What's happening on the page, and the clock that drives it.
 import storage
-import ./challenge { keep_in_address, link_in_address, linked_night, own_night }
+import ./address
+import ./challenge
 import ./memory { journal_key, recall }
 import ./round_end
 import ./rules/clock { has_run_out, is_lit, tick_at }
@@ -15,7 +16,9 @@ import ./timekeeper
 
 pub type Phase = title | studying | watching | reviewing | finished
 
-pub var progress = recall().night_to_open(linked_night(), own_night(), any_night())
+pub var progress =
+  recall().night_to_open(address.linked_night(), address.noted_night(), any_night())
+
 pub live night = @progress.night()
 pub var phase: Phase = if @progress.stage == :finished { :finished } else { :title }
 
@@ -94,11 +97,11 @@ const long_before = -60.0
 
 fn any_night() -> NightNumber { 1 + Random.below(last_night) }
 
-task remember_own_night {
+task note_night_in_address {
   run while @phase != :title or @progress.has_begun()
   restart on @progress.number
 
-  keep_in_address(@progress.number)
+  address.note_unless_linked(@progress.number)
 }
 
 // Goes to the screen for a night's stage.
@@ -242,8 +245,14 @@ pub fn return_to_summary() {
   show_dark_street(:finished)
 }
 
-pub fn start_another_night() {
+// Forgets what a summary has said that's only for the night that's being left.
+fn leave_night() {
   @is_new_best = false
+  challenge.clear_notice()
+}
+
+pub fn start_another_night() {
+  leave_night()
   show(recall().new_night(any_night()))
 }
 
@@ -251,10 +260,10 @@ pub fn start_another_night() {
 pub fn open_night(number: NightNumber) {
   claim never uses Storage except [Storage.get]
 
-  link_in_address(number)
+  address.replace_with_link(number)
   @progress = recall().progress_in(number)
   @recapped = none
-  @is_new_best = false
+  leave_night()
   @saved_best.read_again()
   if @progress.stage == :finished {
     show_dark_street(:finished)

@@ -5,7 +5,6 @@ import ../recent
 import ../rules/night { NightNumber }
 import ../rules/progress { Progress }
 import ../rules/scorecard { Scorecard }
-import ./summary { clear_notice }
 
 pub view RecentNightsButton() {
   claim never uses Storage except [Storage.get]
@@ -33,7 +32,6 @@ pub view RecentNights(nights: List<Progress>) {
 
   fn open(night: NightNumber) {
     recent.close_list()
-    clear_notice()
     game.open_night(night)
     Window.scroll("html", 0, 0)
     Window.focus("main-button")

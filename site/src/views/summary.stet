@@ -1,5 +1,5 @@
 // The end of a night: the score, and how each sign went.
-import ../challenge { link_to, score_to_beat }
+import ../challenge { score_to_beat }
 import ../game
 import ../rules/night { Outcome }
 import ../wording { against_friend, against_par, rank, stopwatch }
@@ -30,21 +30,11 @@ pub view Summary() {
   </section>
 }
 
-// This is kept outside the view, so that it outlasts a look at a replay.
-var notice = ""
-
-pub fn clear_notice() { @notice = "" }
-
 view Buttons() {
   action copy_link() {
     skip if running
 
-    link = link_to(game.night)
-    @notice = if await Clipboard.write(link) {
-      "Link copied. It has these same signs, and your score to beat."
-    } else {
-      "Send them this link: {link}"
-    }
+    await challenge.copy_link(game.night)
   }
 
   <div class="row">
@@ -52,17 +42,14 @@ view Buttons() {
       id="main-button"
       class="primary"
       autofocus={game.recapped is none}
-      on.click={
-        clear_notice()
-        game.start_another_night()
-      }
+      on.click={game.start_another_night()}
     >
       "Play another night"
     </button>
     <button class="secondary" on.click={copy_link()}>"Challenge a friend"</button>
     <RecentNightsButton/>
   </div>
-  <p role="status">{@notice}</p>
+  <p role="status">{challenge.notice}</p>
 }
 
 pub view Recap() {
