@@ -1,6 +1,7 @@
 import icons { Icon }
 import site
 import widgets/shortcuts
+import ./best
 import ./game
 import ./presses { GuardedPage }
 import ./recent
@@ -52,8 +53,8 @@ view Header() {
   <header>
     <h1><span>"Read the"</span>" Puddle"</h1>
     if game.phase == :title {
-      if game.best > 0 {
-        <p class="figure best"><small>"Your best"</small><b>{game.best.with_commas()}</b></p>
+      if best.score > 0 {
+        <p class="figure best"><small>"Your best"</small><b>{best.score.with_commas()}</b></p>
       }
     } else {
       <Standing/>

@@ -1,6 +1,7 @@
 // What's happening on the page, and the clock that drives it.
 import storage
 import ./address
+import ./best
 import ./challenge
 import ./memory { journal_key, recall }
 import ./round_end
@@ -41,13 +42,6 @@ pub live pars: List<Int> = if @progress.stage == :finished { pars_in(@night) } e
 pub live is_lit_elsewhere = @phase == :studying and @progress.stage == :lit
 
 live other_tabs = storage.watch(journal_key, on.outside_change: follow_other_tabs())
-
-live saved_best = storage.slot("best-score", 0)
-pub live best = @saved_best.value
-pub var is_new_best = false
-
-// The night that set the best score. A reload may come between its last answer and its summary.
-live best_night = storage.slot("best-night", 0, shows_notice: false)
 
 // The instant that's on the canvas, in seconds from the first taxi's splash.
 pub var clock = if @phase == :title { title_opening } else { long_before }
@@ -113,7 +107,7 @@ fn show(take progress: Progress) {
     :studying | :lit => show_dark_street(:studying)
     :reviewing => show_replay()
     :finished => {
-      @saved_best.read_again()
+      best.read_again()
       show_dark_street(:finished)
     }
   }
@@ -143,7 +137,7 @@ fn take_step(step: Step) -> Bool {
 
   is_last_result = next.answers.size == rounds_in_a_night and not @night.is_over()
   if step is :light { @progress = next } else { show(next) }
-  if is_last_result { save_best() }
+  if is_last_result { best.record(@night) }
   true
 }
 
@@ -187,18 +181,6 @@ fn settle(answer: Answer?) {
   if @night.outcomes[@night.index].is_right() { sound.right() } else { sound.wrong() }
 }
 
-// This goes by what's saved now, since a tab that was asleep won't have heard of another's best.
-fn save_best() {
-  score = @night.score()
-  is_better = @saved_best.change(saved => {
-    was = saved
-    saved = max(was, score)
-    score > was
-  })
-
-  if is_better { @best_night.set(@night.number) }
-}
-
 pub fn rewind() {
   claim never uses Storage
 
@@ -227,9 +209,7 @@ fn examine(choice: Int) {
 
 pub fn move_on() {
   if @phase != :reviewing { return }
-  @is_new_best = take_step(:move_on)
-    and @phase == :finished
-    and (@best_night.value, @best) == (@night.number, @night.score())
+  if take_step(:move_on) and @phase == :finished { best.announce_if_set_by(@night) }
 }
 
 pub fn open_from_recap(opened: RoundIndex) {
@@ -247,7 +227,7 @@ pub fn return_to_summary() {
 
 // Forgets what a summary has said that's only for the night that's being left.
 fn leave_night() {
-  @is_new_best = false
+  best.stop_announcing()
   challenge.clear_notice()
 }
 
@@ -264,7 +244,7 @@ pub fn open_night(number: NightNumber) {
   @progress = recall().progress_in(number)
   @recapped = none
   leave_night()
-  @saved_best.read_again()
+  best.read_again()
   if @progress.stage == :finished {
     show_dark_street(:finished)
   } else {

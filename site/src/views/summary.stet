@@ -1,4 +1,5 @@
 // The end of a night: the score, and how each sign went.
+import ../best
 import ../challenge { score_to_beat }
 import ../game
 import ../rules/night { Outcome }
@@ -16,10 +17,10 @@ pub view Summary() {
     <p class="total">{@score.with_commas()}</p>
     <p class="tally">
       "You read {@signs_read} of {game.night.outcomes.size} signs. "
-      if game.is_new_best {
+      if best.is_announced {
         "That's your best night yet."
-      } else if game.best > 0 {
-        "Your best is {game.best.with_commas()}."
+      } else if best.score > 0 {
+        "Your best is {best.score.with_commas()}."
       }
     </p>
     <p class="par">"Par was {@par.with_commas()}. {against_par(@score, @par)}"</p>
