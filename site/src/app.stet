@@ -2,9 +2,11 @@ import icons { Icon }
 import site
 import widgets/shortcuts
 import ./best
+import ./choosing
 import ./game
 import ./presses { GuardedPage }
 import ./recent
+import ./round_clock
 import ./sound
 import ./views/choices { Choices }
 import ./views/meter { Meter }
@@ -17,10 +19,6 @@ import ./views/welcome { Welcome }
 
 const config = site.Config { base: "./", wasm: ["site/src/water/mirror"] }
 
-live number_keys = List.filled_by(game.round.puzzle.lineup.choices.size, i => {
-  shortcuts.Command { id: Int(i), label: "Choose sign {i + 1}", keys: "{i + 1}" }
-})
-
 view Page() {
   var listener = shortcuts.Listener()
 
@@ -28,7 +26,7 @@ view Page() {
     class="game dark is-{game.phase.name}"
     on.keydown={
       if presses.judge_shortcut(event) == :ignore { return }
-      if @listener.press(event, @number_keys) is some(choice) { game.choose(choice) }
+      if @listener.press(event, choosing.number_keys) is some(choice) { choosing.choose(choice) }
     }
   >
     <Header/>
@@ -82,7 +80,7 @@ view Briefing() {
       <p>
         "Find what differs among the signs below. The real one lights up when the taxi hits the water."
       </p>
-      <button class="primary" autofocus on.click={game.hail_taxi()}>"Hail a taxi"</button>
+      <button class="primary" autofocus on.click={round_clock.hail_taxi()}>"Hail a taxi"</button>
     }
   </section>
 }

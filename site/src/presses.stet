@@ -7,6 +7,7 @@ import browser
 import widgets/dialog
 import ./game { Phase }
 import ./recent
+import ./round_clock
 import ./round_end
 import ./rules/press { Press }
 
@@ -123,7 +124,7 @@ fn admit_current(acts_at: F64) -> Verdict {
 // Brings `changes` up to date, and then applies the rule.
 fn judge(press: Press) -> Verdict {
   note_change_of_screen()
-  is_lit = game.now is not none
+  is_lit = round_clock.now is not none
   if press.is_ignored(@changes, round_end.ran_out_at, is_lit) { :ignore } else { :allow }
 }
 

@@ -1,5 +1,7 @@
 // The row of signs to choose from.
+import ../choosing
 import ../game
+import ../playback
 import ../rules/sign { Tube }
 import ../wording { stopwatch }
 import ./sign_picture { SignPicture }
@@ -18,12 +20,12 @@ pub view Choices() {
         class="choice plain"
         class.hanging={is_hanging}
         class.mistaken={is_picked and not is_hanging}
-        class.examined={game.examined is not none and game.spotlit?.choice == i}
-        class.struck={out_at is some(at) and game.shown_tick >= at}
-        disabled={not game.can_choose}
+        class.examined={playback.examined is not none and game.spotlit?.choice == i}
+        class.struck={out_at is some(at) and playback.tick >= at}
+        disabled={not choosing.can_choose}
         aria-label="Sign {i + 1}"
         aria-describedby={if out_at is none { none } else { out_id(i) }}
-        on.click={game.choose(i)}
+        on.click={choosing.choose(i)}
       >
         if out_at is some(at) {
           <span id={out_id(i)} class="out">"Out at {stopwatch(at)}"</span>

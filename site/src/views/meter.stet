@@ -1,12 +1,13 @@
 // What an answer is worth, how rough the water has been, and when the taxis come.
 import icons { Icon }
 import ../game
+import ../round_clock
 import ../rules/traffic {
   Tick, last_splash, next_splash, prize, roughest, roughness, seconds_of, splashes,
 }
 
 pub view Meter() {
-  live now: Tick = game.now else 0
+  live now: Tick = round_clock.now else 0
 
   <div class="dashboard">
     <p class="figure prize"><small>"Worth"</small><b>{prize(@now).with_commas()}</b></p>
@@ -18,7 +19,7 @@ pub view Meter() {
       for splash in splashes[..] + [last_splash] {
         <span
           class="splash"
-          class.past={game.now is not none and splash <= @now}
+          class.past={round_clock.now is not none and splash <= @now}
           style.left="{100.0 * F64(splash) / F64(last_splash)}%"
         >
           <Icon name={icons.car_taxi_front}/>
@@ -30,7 +31,7 @@ pub view Meter() {
 }
 
 view Countdown() {
-  if game.now is some(now) {
+  if round_clock.now is some(now) {
     is_last = next_splash(now) == last_splash
     <p class="figure countdown" class.urgent={is_last}>
       <small>

@@ -2,6 +2,7 @@
 import browser
 import icons { Icon }
 import ../game
+import ../playback
 import ../presses
 import ../rules/clarity { full_clarity }
 import ../rules/replay { Replay, ended_at }
@@ -24,7 +25,7 @@ pub view Review(replay: Replay) {
     <Moment replay={replay} at={ended_at(replay.outcome)} label={@ending} class="ended"/>
   </section>
   <div class="dashboard replaying">
-    <button class="ghost" aria-label="Watch again" on.click={game.rewind()}>
+    <button class="ghost" aria-label="Watch again" on.click={playback.rewind(replay)}>
       <Icon name={icons.rotate_ccw}/>
       <span class="wide-only">"Watch again"</span>
     </button>
@@ -47,9 +48,9 @@ pub view Review(replay: Replay) {
     }
   </div>
   <p class="caption">
-    if game.examined is none { <span class="hint">"Press a sign to see its clue."</span> }
+    if playback.examined is none { <span class="hint">"Press a sign to see its clue."</span> }
     <span role="status">
-      if game.examined is not none and game.spotlit is some(ruling) {
+      if playback.examined is not none and game.spotlit is some(ruling) {
         {explanation(replay, ruling)}
       }
     </span>
@@ -60,8 +61,8 @@ pub view Review(replay: Replay) {
 view Moment(replay: Replay, at: Tick, label: Str, ...button) {
   <button
     class="moment plain"
-    aria-pressed={game.frozen_at == at and game.examined is none}
-    on.click={game.freeze(at)}
+    aria-pressed={playback.frozen_at == at and playback.examined is none}
+    on.click={playback.freeze(at)}
     ...
   >
     // Another tab's result can take this replay's place, and a canvas is drawn only once.
@@ -109,15 +110,15 @@ view Timeline(replay: Replay) {
     >
       "Readable"
     </Marker>
-    <span class="playhead" style.left="{percent_along(replay, game.shown_tick)}%"></span>
+    <span class="playhead" style.left="{percent_along(replay, playback.tick)}%"></span>
     <input
       type="range"
       aria-label="Replay time"
-      aria-valuetext={stopwatch(game.shown_tick)}
+      aria-valuetext={stopwatch(playback.tick)}
       min="0"
       max={@last}
-      value={game.shown_tick}
-      on.input={if presses.judge_slide() == :allow { game.freeze(value) }}
+      value={playback.tick}
+      on.input={if presses.judge_slide() == :allow { playback.freeze(value) }}
     />
   </div>
 }

@@ -1,10 +1,12 @@
 // The canvas, which shows the street at the game's clock.
 import browser
 import ../game
+import ../playback
 import ../scene/frame { frame_height, frame_width, pen_of }
 import ../scene/painter { Painter, Scene }
 import ../scene/spotlight { draw_spotlight }
 import ../scene/title { title_scene }
+import ../street_clock
 
 pub view Street() {
   live is_title = game.phase == :title
@@ -27,9 +29,11 @@ fn animate(canvas: HTMLCanvasElement, scene: Scene) {
   pen.scale(sharpness, sharpness)
   painter = Painter(scene)
   loop {
-    (clock, phase, examined) = (game.clock, game.phase, game.examined)
+    (clock, phase, examined) = (street_clock.seconds, game.phase, playback.examined)
     painter.draw(pen, clock)
     if game.spotlit is some(ruling) { draw_spotlight(pen, ruling.clue.tube) }
-    await until game.clock != clock or game.phase != phase or game.examined != examined
+    await until street_clock.seconds != clock
+      or game.phase != phase
+      or playback.examined != examined
   }
 }
