@@ -4,6 +4,7 @@ import widgets/shortcuts
 import ./best
 import ./choosing
 import ./game
+import ./other_tabs
 import ./presses { GuardedPage }
 import ./recent
 import ./round_clock
@@ -71,7 +72,7 @@ view Header() {
 view Briefing() {
   <section class="briefing">
     <h2>{game.night.round.design.name}</h2>
-    if game.is_lit_elsewhere {
+    if other_tabs.is_lit_elsewhere {
       <p>"This sign has lit in another tab. Continuing here scores it as unanswered."</p>
       <button class="primary" autofocus on.click={game.start_or_continue()}>
         "Continue the night"

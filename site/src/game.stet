@@ -1,10 +1,9 @@
 // The night that this tab is playing, the screen that's up, and the ways from one to the next.
-import storage
 import ./address
 import ./best
 import ./challenge
 import ./idle
-import ./memory { journal_key, recall }
+import ./memory { recall }
 import ./playback
 import ./round_end
 import ./rules/clues { Ruling, pars_in }
@@ -18,7 +17,7 @@ pub var progress =
   recall().night_to_open(address.linked_night(), address.noted_night(), any_night())
 
 pub live night = @progress.night()
-pub var phase: Phase = if @progress.stage == :finished { :finished } else { :title }
+pub var phase: Phase = opening_phase(@progress)
 
 // The sign that was last opened from the recap.
 pub var recapped: RoundIndex? = none
@@ -34,11 +33,6 @@ pub live index: RoundIndex = if @is_recapping and @recapped is some(opened) {
 pub live round = @night.outcomes.get(@index)?.round else @night.round
 
 pub live pars: List<Int> = if @progress.stage == :finished { pars_in(@night) } else { [] }
-
-// This tab doesn't show a sign that lit in another.
-pub live is_lit_elsewhere = @phase == :studying and @progress.stage == :lit
-
-live other_tabs = storage.watch(journal_key, on.outside_change: follow_other_tabs())
 
 pub live replay: Replay? = if @phase == :reviewing {
   @night.outcomes.get(@index).map(outcome => Replay(outcome))
@@ -59,6 +53,11 @@ tested claim if not @night.is_settled() {
 
 fn any_night() -> NightNumber { 1 + Random.below(last_night) }
 
+// The screen at which a night opens, whether from the address or from the list.
+fn opening_phase(progress: Progress) -> Phase {
+  if progress.stage == :finished { :finished } else { :title }
+}
+
 task note_night_in_address {
   run while @phase != :title or @progress.has_begun()
   restart on @progress.number
@@ -66,19 +65,26 @@ task note_night_in_address {
   address.note_unless_linked(@progress.number)
 }
 
+// Where the night really stands, since another tab may have got further without this one's hearing.
+pub fn latest_progress() -> Progress { recall().catch_up(@progress) }
+
 // Goes to the screen for a night's stage.
-fn show(take progress: Progress) {
+pub fn show(take progress: Progress) {
   if progress.answers.size > @progress.answers.size { round_end.hold_choices() }
+  match progress.stage {
+    :studying | :lit => show_at(:studying, progress)
+    :reviewing => show_at(:reviewing, progress)
+    :finished => show_at(:finished, progress)
+  }
+}
+
+pub fn stay_on_screen(take progress: Progress) { @progress = progress }
+
+fn show_at(phase: Phase, take progress: Progress) {
   @progress = progress
   @recapped = none
-  match @progress.stage {
-    :studying | :lit => enter(:studying)
-    :reviewing => enter(:reviewing)
-    :finished => {
-      best.read_again()
-      enter(:finished)
-    }
-  }
+  if phase is :title | :finished { best.read_again() }
+  enter(phase)
 }
 
 fn enter(phase: Phase) {
@@ -90,39 +96,22 @@ fn enter(phase: Phase) {
 // and returns false.
 pub fn take_step(step: Step) -> Bool {
   next = memory.play(@progress, step) else {
-    show(recall().catch_up(@progress))
+    show(latest_progress())
     return false
   }
 
   is_last_result = next.answers.size == rounds_in_a_night and not @night.is_over()
-  if step is :light { @progress = next } else { show(next) }
+  if step is :light { stay_on_screen(next) } else { show(next) }
   if is_last_result { best.record(@night) }
   true
 }
 
-// The first screen stays up unless the night is finished, and a replay until there's a new result.
-fn follow_other_tabs() {
-  latest = recall().catch_up(@progress)
-  if latest == @progress or (@phase == :reviewing and latest.answers == @progress.answers) {
-    return
-  }
-
-  if @phase == :title and latest.stage != :finished { @progress = latest } else { show(latest) }
-}
-
 pub fn start_or_continue() {
-  @progress = recall().catch_up(@progress)
+  stay_on_screen(latest_progress())
   _ = take_step(:resume)
 }
 
-// Leaves the study. If another tab has got further, this shows that instead, and returns false.
-pub fn start_watching() -> Bool {
-  if @phase != :studying or @is_lit_elsewhere { return false }
-  latest = recall().catch_up(@progress)
-  is_up_to_date = latest == @progress
-  if is_up_to_date { @phase = :watching } else { show(latest) }
-  is_up_to_date
-}
+pub fn start_watching() { @phase = :watching }
 
 pub fn move_on() {
   if @phase != :reviewing { return }
@@ -157,10 +146,8 @@ pub fn start_another_night() {
 pub fn open_night(number: NightNumber) {
   claim never uses Storage except [Storage.get]
 
-  address.replace_with_link(number)
-  @progress = recall().progress_in(number)
-  @recapped = none
   leave_night()
-  best.read_again()
-  enter(if @progress.stage == :finished { :finished } else { :title })
+  address.replace_with_link(number)
+  opened = recall().progress_in(number)
+  show_at(opening_phase(opened), opened)
 }

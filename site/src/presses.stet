@@ -6,6 +6,7 @@
 import browser
 import widgets/dialog
 import ./game { Phase }
+import ./other_tabs
 import ./recent
 import ./round_clock
 import ./round_end
@@ -59,7 +60,7 @@ live screen = Screen {
   phase: game.phase,
   night: game.night.number,
   sign: game.index,
-  is_lit_elsewhere: game.is_lit_elsewhere,
+  is_lit_elsewhere: other_tabs.is_lit_elsewhere,
   is_listing: recent.listed is not none,
 }
 

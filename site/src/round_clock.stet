@@ -1,5 +1,6 @@
 // A round against the clock, from the hail until the answer or the last taxi.
 import ./game
+import ./other_tabs
 import ./round_end
 import ./rules/clock { has_run_out, is_lit, tick_at }
 import ./rules/night { Answer }
@@ -15,11 +16,14 @@ pub var seconds = -approach_seconds
 pub live now: Tick? = if game.phase == :watching { tick_at(@seconds) } else { none }
 
 pub fn hail_taxi() {
-  if not game.start_watching() { return }
+  if game.phase != :studying or other_tabs.is_lit_elsewhere { return }
+  latest = game.latest_progress()
+  if latest != game.progress { return game.show(latest) }
 
   // The time that a late frame has yet to show belongs to the study.
   _ = timekeeper.overdue_seconds()
   @seconds = -approach_seconds
+  game.start_watching()
   sound.horn()
 }
 
