@@ -25,7 +25,7 @@
 
 h1, h2, p { margin: 0 }
 
-/* In a short window the stage gives way, so that nothing has to be scrolled to. */
+/* In a short window the street gives way, so that nothing has to be scrolled to. */
 .game {
   display: grid;
   grid-template: auto minmax(clamp(130px, 100dvh - 350px, 230px), 1fr) auto auto / minmax(0, 1fr);
@@ -120,9 +120,9 @@ h1 span {
   .is-title > header button { grid-area: 1 / 3; justify-self: end }
 }
 
-/* The stage */
+/* The street */
 
-.stage {
+.street-area {
   position: relative;
   grid-area: 2 / 1;
   container-type: size;
@@ -209,7 +209,7 @@ h1 span {
 
 .forfeit { color: var(--faint) }
 
-/* The dashboard, between the stage and the choices */
+/* The dashboard, between the street and the choices */
 
 .dashboard {
   display: grid;
@@ -556,7 +556,7 @@ h1 span {
   overflow-wrap: anywhere;
 }
 
-.game .rivalry { color: var(--amber) }
+.game .friend-score { color: var(--amber) }
 
 button.secondary {
   height: auto;
@@ -786,7 +786,7 @@ dialog.recent {
   .summary { inset-block-start: 0 }
 }
 
-/* Where it lets the timeline and every choice be seen together, the stage gives way further. */
+/* Where it lets the timeline and every choice be seen together, the street gives way further. */
 @media (height >= 600px) {
   .is-reviewing { grid-template-rows: auto minmax(150px, 1fr) }
 }

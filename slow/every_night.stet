@@ -9,7 +9,7 @@ import ../site/src/rules/sign { Tube }
 import ../site/src/rules/traffic { last_splash }
 
 // The water is calmest at the end, so that's where to look first.
-fn is_ever_readable(tube: Tube, round: Round) -> Bool {
+fn ever_gets_clear(tube: Tube, round: Round) -> Bool {
   for tick in reverse 0..last_splash {
     if clarity_at(tube, round.water, tick) >= 8_500 { return true }
   }
@@ -30,7 +30,7 @@ fn faults_of(night: NightNumber) -> List<Text> {
     round = deal_round(night, index)
     for tube in telling_tubes(round) {
       name = round.design.name_of(tube) else panic("only details differ")
-      if not is_ever_readable(tube, round) {
+      if not ever_gets_clear(tube, round) {
         faults.push("Night {night}, sign {index + 1}: the {name} is never 85% clear.")
       }
     }

@@ -13,8 +13,8 @@ import ./views/choices { Choices }
 import ./views/meter { Meter }
 import ./views/recent_nights { RecentNights }
 import ./views/review { Review }
-import ./views/stage { Street }
 import ./views/standing { Standing }
+import ./views/street { Street }
 import ./views/summary { Recap, Summary }
 import ./views/welcome { Welcome }
 
@@ -31,7 +31,7 @@ view Page() {
     }
   >
     <Header/>
-    <div class="stage">
+    <div class="street-area">
       <Street/>
       if game.phase == :studying { <Briefing/> }
       if game.phase == :finished { <Summary/> }

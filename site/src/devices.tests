@@ -99,7 +99,7 @@ test "on a phone, a night that was left can be seen and continued without scroll
   tab.reload()
   for (width, height) in [(320, 568), (375, 553), (844, 390)] {
     tab.resize(width, height)
-    boxes = tab.bounding_boxes(css("header, .progress, .score, .rivalry, .forfeit, .primary"))
+    boxes = tab.bounding_boxes(css("header, .progress, .score, .friend-score, .forfeit, .primary"))
     expect boxes.size == 6 and boxes.all(box => box.y >= 0.0 and box.y + box.height <= F64(height))
   }
 }

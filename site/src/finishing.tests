@@ -47,7 +47,7 @@ test "a night ends with its score, and how each sign went" {
   expect tab.texts(css(".recap li:first-child span")) == ["Midnight Ramen"]
   expect tab.texts(css(".summary h2, .total, .tally"))
     == ["Night owl", "3,029", "You read 4 of 6 signs. That's your best night yet."]
-  expect tab.count(css(".rivalry")) == 0
+  expect tab.count(css(".friend-score")) == 0
 
   tab.click("Play another night")
   expect (figure(tab, "score"), figure(tab, "progress")) == ("0", "1 of 6")
@@ -103,10 +103,11 @@ test "a night can be finished when there's no room to save its score" {
 test "a challenge carries the night and the score, there and back" {
   set_time_limit(120s)
   tab = open_game("/?night=1&beat=2500")
-  expect tab.texts(css(".rivalry")) == ["A friend scored 2,500 on these signs. Can you beat that?"]
+  expect tab.texts(css(".friend-score"))
+    == ["A friend scored 2,500 on these signs. Can you beat that?"]
   tab.click("Start the night")
   play_night(tab, 3)
-  expect tab.texts(css(".rivalry")) == ["You beat your friend by 428."]
+  expect tab.texts(css(".friend-score")) == ["You beat your friend by 428."]
   tab.click("Challenge a friend")
   expect (tab.copied() else "").ends_with("/?night=1&beat=2928")
   expect tab.has_text(css(".summary"), "Link copied.")
@@ -117,17 +118,17 @@ test "the friend's score counts only on the night that they sent" {
   tab = open_game("/?night=1&beat=0")
   tab.click("Start the night")
   play_night(tab, 0)
-  expect tab.texts(css(".rivalry")) == ["You tied with your friend."]
+  expect tab.texts(css(".friend-score")) == ["You tied with your friend."]
   tab.click("Challenge a friend")
   tab.click("Play another night")
   play_night(tab, 0)
-  expect tab.is_visible("Play another night") and tab.count(css(".rivalry")) == 0
+  expect tab.is_visible("Play another night") and tab.count(css(".friend-score")) == 0
   expect not tab.has_text(css(".summary"), "Link copied.")
 }
 
 test "a damaged link still gives a game, with nobody to beat" {
   tab = open_game(each("/?night=0&beat=5", "/?night=x", "/?night=1&beat=6001", "/?beat=5"))
-  expect tab.count(css(".rivalry")) == 0
+  expect tab.count(css(".friend-score")) == 0
   tab.click("Start the night")
   expect tab.count(css(".choice")) == 4
 }

@@ -28,7 +28,7 @@ test "a reload at the sixth sign keeps the score, and the friend's" {
   expect not is_water_dark(tab)
   tab.press("5")
   tab.click("Finish")
-  expect tab.texts(css(".total, .rivalry")) == ["5,736", "You beat your friend by 2,736."]
+  expect tab.texts(css(".total, .friend-score")) == ["5,736", "You beat your friend by 2,736."]
 }
 
 test "a reload returns to the study or the replay, and a sign that was left lit is too late" {
@@ -65,7 +65,7 @@ test "a reload keeps the night that came after a link's, and so does the plain a
   (score, replay) = (figure(tab, "score"), tab.texts(css(".verdict")))
   tab.reload()
   for continued in [tab, open_game("/")] {
-    expect standing(continued) == ("1 of 6", score) and continued.count(css(".rivalry")) == 0
+    expect standing(continued) == ("1 of 6", score) and continued.count(css(".friend-score")) == 0
     continued.click("Continue the night")
     expect continued.texts(css(".verdict")) == replay
   }

@@ -154,8 +154,8 @@ test "the fullest summary stays clear of the header and the recap" {
   for (width, height) in windows[..]
       + [(320, 480), (390, 667), (519, 667), (520, 667), (568, 300)] {
     tab.resize(width, height)
-    stage = tab.bounding_box(css(".stage"))
-    expect tab.bounding_boxes(css(".summary > *")).all(box => is_inside(box, stage))
+    area = tab.bounding_box(css(".street-area"))
+    expect tab.bounding_boxes(css(".summary > *")).all(box => is_inside(box, area))
   }
 }
 

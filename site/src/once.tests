@@ -9,12 +9,12 @@ test "a finished night's link opens its summary, and can't be played again" {
   tab = start_night("/?night=77&beat=3000")
   answer_signs(tab, [1, 1, 1, 1, 1, 1])
   tab.reload()
-  expect tab.texts(css(".total, .rivalry")) == ["0", "Your friend is ahead by 3,000."]
+  expect tab.texts(css(".total, .friend-score")) == ["0", "Your friend is ahead by 3,000."]
   expect tab.texts(css(".recap b")) == List.filled(6, "Misread at 0.20 s")
   tab.click("Challenge a friend")
   expect (tab.copied() else "").ends_with("/?night=77&beat=0")
   tab.visit("/?night=77&beat=0")
-  expect tab.texts(css(".rivalry")) == ["You tied with your friend."]
+  expect tab.texts(css(".friend-score")) == ["You tied with your friend."]
   expect tab.texts(css(".primary")) == ["Play another night"]
   expect open_game("/").texts(css(".primary")) == ["Start the night"]
 }

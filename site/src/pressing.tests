@@ -61,7 +61,7 @@ test "Enter twice on Finish stops at the summary, and a later one starts another
   set_time_limit(120s)
   tab = continue_77([3, 4, 3, 4, 4, 5], :reviewing, "/?night=77&beat=4000")
   enter_twice(tab, "Finish", each(200ms, 350ms))
-  expect tab.texts(css(".total, .rivalry")) == ["3,846", "Your friend is ahead by 154."]
+  expect tab.texts(css(".total, .friend-score")) == ["3,846", "Your friend is ahead by 154."]
   expect tab.address() == "/?night=77&beat=4000"
   wait(1s)
   tab.press("enter")

@@ -178,17 +178,18 @@ test "a night from the list has nothing about a friend, even the night that they
   finish_with_ones(tab, 1)
   signs = tab.texts(css(".recap li"))
   tab.visit("/?night=77&beat=4000")
-  expect tab.texts(css(".rivalry")) == ["Your friend is ahead by 154."]
+  expect tab.texts(css(".friend-score")) == ["Your friend is ahead by 154."]
   open_from_list(tab, 1)
-  expect tab.texts(css(".total, .rivalry")) == ["1,952"] and tab.texts(css(".recap li")) == signs
+  expect tab.texts(css(".total, .friend-score")) == ["1,952"]
+    and tab.texts(css(".recap li")) == signs
   tab.click("Challenge a friend")
   expect (tab.copied() else "").ends_with("/?night=1&beat=1952")
   open_from_list(tab, 77)
-  expect tab.texts(css(".total, .rivalry")) == ["3,846"]
+  expect tab.texts(css(".total, .friend-score")) == ["3,846"]
   expect not tab.has_text(css(".summary"), "Link copied.")
   tab.visit("/?night=77&beat=4000")
   open_from_list(tab, 77)
-  expect tab.texts(css(".total, .rivalry")) == ["3,846"]
+  expect tab.texts(css(".total, .friend-score")) == ["3,846"]
 }
 
 test "a new best isn't announced again when its night is chosen from the list" {

@@ -32,7 +32,9 @@ fn probes_along(tube: Tube) -> List<Point> {
 
 // The clarity of a detail in perfectly still water.
 pub const full_clarity = 10_000
-pub const readable = 7_500
+
+// A clue can be read only while it's at least this clear.
+pub const clear_enough = 7_500
 
 // A detail is half clear when the water throws it by this many pixels.
 const half_clear_shift = 7.0

@@ -1,6 +1,6 @@
 // How a round's sign could have been pieced together, and the par that comes of it.
 import ../water/ripples { Water }
-import ./clarity { clarity_at, readable }
+import ./clarity { clarity_at, clear_enough }
 import ./night { Night, Round, deal_round }
 import ./sign { Tube }
 import ./traffic { Tick, last_splash, prize, the_prize_runs_from_1000_to_281 }
@@ -22,7 +22,7 @@ fn when_read(tube: Tube, water: Water) -> Tick {
     invariant clear_since == 0 or clarity_at(tube, water, clear_since - 1) < 7_500
     invariant every earlier in clear_since..tick { clarity_at(tube, water, earlier) >= 7_500 }
 
-    if clarity_at(tube, water, tick) < readable { clear_since = tick + 1 }
+    if clarity_at(tube, water, tick) < clear_enough { clear_since = tick + 1 }
     if tick - clear_since >= ticks_to_read { return tick }
   }
 

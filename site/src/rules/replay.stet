@@ -25,7 +25,7 @@ pub type Replay {
   claim every tick, clarity in @clarities {
     clarity == clarity_at(@detail, @outcome.round.water, tick)
   }
-  // It never freezes on a blur if the detail would have been readable later in the round.
+  // It never freezes on a blur if the detail would have been 75% clear later in the round.
   claim @clarities[@clearest] >= 7_500 or @clarities.size == last_splash
 
 pub fn Replay.new(outcome: Outcome) -> Replay {

@@ -48,7 +48,7 @@ test "a replay runs on until the sign is readable, even if the pick was ruled ou
   expect (right.detail_name(), right.clearest) == ("cyan curl of steam", 1100)
 }
 
-test "whatever was picked, its deciding detail is readable before the last taxi" (
+test "whatever was picked, its deciding detail gets 85% clear before the last taxi" (
   number: NightNumber,
   index: RoundIndex,
   choice: u8,
@@ -100,7 +100,7 @@ test "after a hasty answer, the replay goes on until the detail can be read" {
   expect replay.solution.readable_at() == 707 and replay.clarities.size == 1200
 }
 
-test "a detail that no lull reaches at the end of a rough round is still readable" {
+test "a detail that no lull reaches at the end of a rough round still gets 85% clear" {
   (number, index) = each((117110, 4), (152030, 5), (411066, 5), (995920, 5))
   round = deal_round(number, index)
   for choice in 0..round.puzzle.lineup.choices.size {

@@ -25,7 +25,7 @@ pub view Summary() {
     </p>
     <p class="par">"Par was {@par.with_commas()}. {against_par(@score, @par)}"</p>
     if score_to_beat(game.night.number) is some(theirs) {
-      <p class="rivalry">{against_friend(@score, theirs)}</p>
+      <p class="friend-score">{against_friend(@score, theirs)}</p>
     }
     <Buttons/>
   </section>

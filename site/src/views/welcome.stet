@@ -8,7 +8,7 @@ pub view Welcome() {
   <section class="welcome" class.returning={game.progress.has_begun()}>
     if game.progress.has_begun() { <div class="standing"><Standing/></div> } else { <HowToPlay/> }
     if score_to_beat(game.night.number) is some(theirs) {
-      <p class="rivalry">
+      <p class="friend-score">
         "A friend scored {theirs.with_commas()} on these signs. Can you beat that?"
       </p>
     }

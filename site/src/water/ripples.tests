@@ -41,7 +41,7 @@ test "nothing is steady as the sign lights up, and it's all steady before the la
   expect patches(water, 17.9).all(patch => patch < 4.0)
 }
 
-test "one fragment is readable while another isn't, and the steadiest keeps changing" (seed: u16) {
+test "one fragment is steady while another isn't, and the steadiest keeps changing" (seed: u16) {
   water = water_from(seed)
   var steadiest = Set<Int>()
   for seconds in [2.9, 5.5, 6.2, 9.5, 10.2, 14.5] {
@@ -54,7 +54,7 @@ test "one fragment is readable while another isn't, and the steadiest keeps chan
   expect steadiest.size >= 3
 }
 
-// The replay calls a detail readable when it's thrown by less than about 4 pixels.
+// A detail is clear enough to read when it's thrown by less than about 4 pixels.
 test "every fragment gets a lull before the fourth taxi" (seed: u16) {
   water = water_from(seed)
   readings = List.filled_by(48, step => patches(water, F64(step) * 0.25))

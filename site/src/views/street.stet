@@ -1,4 +1,4 @@
-// The canvas, which shows the street at the game's clock.
+// The canvas, which shows the street at its clock's time.
 import browser
 import ../game
 import ../playback
