@@ -57,6 +57,12 @@ button.primary:hover { background: #ffd680 }
 
 .game:focus-visible { outline: none }
 
+.panel {
+  border: 1px solid var(--edge);
+  border-radius: var(--radius);
+  background: var(--panel);
+}
+
 /* A small caption over a large number. */
 .figure {
   display: grid;
@@ -275,9 +281,6 @@ h1 span {
   flex: 0 1 min(270px, 33vh);
   min-width: 0;
   padding: 8px 6px;
-  border: 1px solid var(--edge);
-  border-radius: var(--radius);
-  background: var(--panel);
   opacity: 1;
   transition: border-color 0.15s;
 }
@@ -400,8 +403,6 @@ h1 span {
   grid-area: verdict;
   justify-self: center;
   padding: 0.4em 1.5em 0.5em;
-  border: 1px solid var(--edge);
-  border-radius: var(--radius);
   background: rgb(7 7 14 / 0.86);
   /* It has to fit above the reflection. */
   font-size: clamp(0.85rem, 2.1vh, 1rem);
@@ -423,8 +424,6 @@ h1 span {
   gap: 8px;
   width: clamp(110px, 19vh, 170px);
   padding: 8px;
-  border: 1px solid var(--edge);
-  border-radius: var(--radius);
   background: rgb(7 7 14 / 0.86);
   text-align: center;
 }
@@ -587,9 +586,6 @@ button.secondary {
   align-content: start;
   gap: 0;
   padding: 6px 6px 10px;
-  border: 1px solid var(--edge);
-  border-radius: var(--radius);
-  background: var(--panel);
   font-size: 0.9rem;
   text-align: center;
 }
@@ -612,8 +608,6 @@ dialog.recent {
   max-height: calc(100dvh - 16px);
   margin: auto;
   padding: 0;
-  border: 1px solid var(--edge);
-  border-radius: var(--radius);
   background: var(--night);
   color: var(--ink);
 }
@@ -656,9 +650,6 @@ dialog.recent {
   width: 100%;
   min-height: 46px;
   padding: 2px 10px;
-  border: 1px solid var(--edge);
-  border-radius: var(--radius);
-  background: var(--panel);
   font-size: clamp(0.8rem, 4.4vw, 1rem);
   font-variant-numeric: tabular-nums;
   line-height: 1.2;

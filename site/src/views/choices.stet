@@ -17,7 +17,7 @@ pub view Choices() {
       is_picked = @picked == i
       out_at = game.replay?.solution.against(i)?.clue.read_at
       <button
-        class="choice plain"
+        class="choice panel plain"
         class.hanging={is_hanging}
         class.mistaken={is_picked and not is_hanging}
         class.examined={playback.examined is not none and game.spotlit?.choice == i}

@@ -37,7 +37,7 @@ pub view RecentNights(nights: List<Progress>) {
     Window.focus("main-button")
   }
 
-  <GuardedDialog class="recent" aria-labelledby="recent-title" on.close={go_back()}>
+  <GuardedDialog class="recent panel" aria-labelledby="recent-title" on.close={go_back()}>
     <header>
       <h2 id="recent-title">"Recent nights"</h2>
       <button class="secondary" autofocus on.click={go_back()}>"Back"</button>
@@ -54,7 +54,7 @@ pub view RecentNights(nights: List<Progress>) {
 view Line(progress: Progress, ...button) {
   live card = Scorecard.of(progress)
 
-  <button class="line plain" ...>
+  <button class="line panel plain" ...>
     <span class="name">
       <span>"Night {progress.number}"</span>
       if progress.stage != :finished { <small>"Unfinished"</small> }

@@ -16,7 +16,7 @@ pub view Review(replay: Replay) {
   live ending = if replay.outcome.answer is none { "Last chance" } else { "You answered" }
 
   <section class="review" aria-label="Replay">
-    <div id="verdict" class="verdict" class.right={replay.outcome.is_right()}>
+    <div id="verdict" class="verdict panel" class.right={replay.outcome.is_right()}>
       <h2>{headline(replay.outcome)}</h2>
       <p>"The deciding detail was the "<b>{replay.detail_name()}</b>". {comparison(replay)}"</p>
       <p class="par">{par_verdict(replay)}</p>
@@ -60,7 +60,7 @@ pub view Review(replay: Replay) {
 // A close-up of the detail at one instant, which takes the replay there when it's pressed.
 view Moment(replay: Replay, at: Tick, label: Str, ...button) {
   <button
-    class="moment plain"
+    class="moment panel plain"
     aria-pressed={playback.frozen_at == at and playback.examined is none}
     on.click={playback.freeze(at)}
     ...

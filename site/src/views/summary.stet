@@ -57,7 +57,11 @@ pub view Recap() {
   <ol class="recap" aria-label="Tonight's signs">
     for i, outcome in game.night.outcomes key i {
       <li class.missed={not outcome.is_right()}>
-        <button class="plain" autofocus={game.recapped == i} on.click={game.open_from_recap(i)}>
+        <button
+          class="panel plain"
+          autofocus={game.recapped == i}
+          on.click={game.open_from_recap(i)}
+        >
           <SignPicture sign={outcome.round.puzzle.hanging()}/>
           <span>{outcome.round.design.name}</span>
           <b>{result_of(outcome)}</b>
