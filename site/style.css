@@ -267,120 +267,6 @@ h1 span {
 
 .splash.past { color: #55556f }
 
-/* The choices */
-
-.choices {
-  display: flex;
-  justify-content: center;
-  gap: 10px;
-  padding: 0 20px;
-}
-
-.choice {
-  position: relative;
-  flex: 0 1 min(270px, 33vh);
-  min-width: 0;
-  padding: 8px 6px;
-  opacity: 1;
-  transition: border-color 0.15s;
-}
-
-.choice:where(:enabled) { border-color: #5b5b8c }
-
-.choice:where(:enabled):hover {
-  border-color: var(--ink);
-  background: #17172b;
-}
-
-.choice kbd {
-  position: absolute;
-  bottom: 5px;
-  left: 5px;
-  border: 0;
-  background: none;
-  box-shadow: none;
-  color: var(--faint);
-  font-size: 0.85rem;
-}
-
-.choice.hanging { --mark: var(--green) }
-.choice.mistaken { --mark: var(--red) }
-
-.choice.examined { background: #1f1f3d }
-
-.choice:is(.hanging, .mistaken) {
-  border-color: var(--mark);
-  box-shadow: 0 0 0 1px var(--mark);
-}
-
-/* When a choice is ruled out is written above its picture, so that it hides no tube. */
-.is-reviewing .choice { padding-block: 16px 4px }
-
-.out {
-  position: absolute;
-  inset: 2px 0 auto;
-  color: var(--ink);
-  font-size: 0.75rem;
-  line-height: 14px;
-  text-align: center;
-  white-space: nowrap;
-}
-
-.struck .out { color: var(--red) }
-.struck:not(.examined) .sign { opacity: 0.7 }
-
-/* The stroke is thin and isn't neon, so that it can't hide a tube or pass for one. */
-.struck::after {
-  position: absolute;
-  inset: 16px 4px 4px;
-  background: linear-gradient(
-    to top right,
-    transparent calc(50% - 1.5px),
-    var(--ink) calc(50% - 0.5px) calc(50% + 0.5px),
-    transparent calc(50% + 1.5px)
-  );
-  content: "";
-}
-
-.tag {
-  z-index: 1;
-  position: absolute;
-  bottom: -10px;
-  left: 50%;
-  padding: 1px 10px;
-  border-radius: 999px;
-  background: var(--mark);
-  color: var(--night);
-  font-size: 0.75rem;
-  font-weight: 700;
-  white-space: nowrap;
-  translate: -50%;
-}
-
-.sign {
-  display: block;
-  width: 100%;
-  height: auto;
-  fill: none;
-  stroke-linecap: round;
-  stroke-linejoin: round;
-}
-
-.halo {
-  opacity: 0.16;
-  stroke-width: 190;
-}
-
-.glass { stroke-width: 68 }
-
-.marked { animation: pulse 0.7s ease-in-out infinite alternate }
-.marked .glass { stroke-width: 100 }
-.marked .halo { opacity: 0.3; stroke-width: 300 }
-
-@keyframes pulse {
-  to { opacity: 0.4 }
-}
-
 /* The replay */
 
 .clearest { --mark: var(--cyan) }
@@ -719,20 +605,6 @@ dialog.recent {
     white-space: normal;
   }
 
-  .choices {
-    flex-wrap: wrap;
-    gap: 12px 8px;
-    padding: 0 12px;
-  }
-
-  .choice {
-    flex: 0 0 min(50% - 4px, 21vh);
-    padding: 2px;
-  }
-
-  .is-reviewing .choice { flex-basis: min((100% - 16px) / 3, 21vh); padding-block: 14px 0 }
-  .choice kbd { display: none }
-  .out { font-size: 0.7rem }
   .summary { inset-block-start: 12%; font-size: 0.9rem }
   .summary .row button { padding-inline: 14px; font-size: 0.9rem }
 
@@ -782,11 +654,6 @@ dialog.recent {
   .is-reviewing { grid-template-rows: auto minmax(150px, 1fr) }
 }
 
-/* A short phone has no room for a third row of choices. */
-@media (width < 720px) and (480px <= height < 680px) {
-  .choices:has(> :nth-child(5)) .choice { flex-basis: min((100% - 16px) / 3, 21vh) }
-}
-
 /* A phone on its side has room for little but the puddle and the choices. */
 @media (height < 480px) {
   .game { padding-bottom: 10px }
@@ -794,10 +661,6 @@ dialog.recent {
   .figure b, .prize b { font-size: 1rem }
   .dashboard { min-height: 0; padding-block: 2px 6px }
   .track { --track-height: 20px }
-  .choices { flex-wrap: nowrap }
-  .choice kbd { display: none }
-  .choice { flex: 0 1 36vh; padding: 2px }
-  .is-reviewing .choice { flex: 0 1 31vh; padding-block: 14px 0 }
   .moment { grid-template-columns: minmax(0, 46px) 1fr; gap: 6px; padding: 3px }
   .replaying { padding-block: 0 }
   .caption { padding-bottom: 2px }
@@ -815,8 +678,4 @@ dialog.recent {
     max-width: none;
     padding: 0 8px 2px 4px;
   }
-}
-
-@media (prefers-reduced-motion: reduce) {
-  .marked { animation: none }
 }

@@ -11,7 +11,7 @@ pub view Choices() {
   live is_revealed = game.phase == :reviewing
   live picked = game.replay?.outcome.answer?.choice
 
-  <div class="choices" role="group" aria-label="Signs">
+  <div class="choices" class.revealed={@is_revealed} role="group" aria-label="Signs">
     for i, sign in @puzzle.lineup.choices key i {
       is_hanging = @is_revealed and i == @puzzle.answer
       is_picked = @picked == i
