@@ -80,6 +80,46 @@ button.primary:hover { background: #ffd680 }
 
 .figure b { font-size: 1.25rem }
 
+@media (height < 480px) {
+  .figure b { font-size: 1rem }
+}
+
+.game .par { color: var(--par) }
+
+/* The strip below the street, with a graph on its track: the meter, or the replay's timeline. */
+.dashboard {
+  display: grid;
+  align-items: center;
+  gap: 24px;
+  width: 100%;
+  max-width: 68rem;
+  min-height: 0;
+  margin: 0 auto;
+  padding-inline: 20px;
+}
+
+.track {
+  position: relative;
+  height: 40px;
+}
+
+.track > svg {
+  display: block;
+  width: 100%;
+  height: 100%;
+  overflow: visible;
+}
+
+@media (width < 720px) {
+  .dashboard { min-height: 76px; padding-inline: 12px }
+  .track { height: 28px }
+}
+
+@media (height < 480px) {
+  .dashboard { min-height: 0 }
+  .track { height: 20px }
+}
+
 /* The header */
 
 .game > header {
@@ -213,196 +253,11 @@ h1 span {
   gap: 36px;
 }
 
+@media (height < 480px) {
+  .standing b { font-size: 1rem }
+}
+
 .forfeit { color: var(--faint) }
-
-/* The dashboard, between the street and the choices */
-
-.dashboard {
-  display: grid;
-  grid-template-columns: 8.5rem 1fr 8.5rem;
-  align-items: center;
-  gap: 24px;
-  width: 100%;
-  max-width: 68rem;
-  min-height: 92px;
-  margin: 0 auto;
-  padding: 8px 20px;
-}
-
-.prize { text-align: right }
-
-.prize b {
-  color: var(--amber);
-  font-size: 2.1rem;
-}
-
-.urgent b { color: var(--red) }
-
-.track {
-  --track-height: 40px;
-
-  position: relative;
-  height: var(--track-height);
-  margin-top: 22px;
-}
-
-.track > svg {
-  display: block;
-  width: 100%;
-  height: 100%;
-  overflow: visible;
-}
-
-.to-come { fill: #23243f }
-.so-far { fill: #2f9dc0 }
-
-.splash {
-  position: absolute;
-  bottom: 100%;
-  color: var(--amber);
-  font-size: 1.15rem;
-  line-height: 1.2;
-  translate: -50%;
-}
-
-.splash.past { color: #55556f }
-
-/* The replay */
-
-.clearest { --mark: var(--cyan) }
-.ended { --mark: var(--amber) }
-.readable { --mark: var(--par) }
-
-.review {
-  position: relative;
-  display: grid;
-  grid-area: 2 / 1;
-  grid-template: "verdict verdict" auto "clearest ended" 1fr / 1fr 1fr;
-  justify-self: center;
-  align-items: center;
-  width: 100%;
-  max-width: 74rem;
-  padding: 10px 20px 0;
-}
-
-.verdict {
-  grid-area: verdict;
-  justify-self: center;
-  padding: 0.4em 1.5em 0.5em;
-  background: rgb(7 7 14 / 0.86);
-  /* It has to fit above the reflection. */
-  font-size: clamp(0.85rem, 2.1vh, 1rem);
-  line-height: 1.35;
-  text-align: center;
-}
-
-.verdict h2 {
-  color: var(--red);
-  font-size: 1.5em;
-}
-
-.game .par { color: var(--par) }
-
-.verdict.right h2 { color: var(--green) }
-
-.moment {
-  display: grid;
-  gap: 8px;
-  width: clamp(110px, 19vh, 170px);
-  padding: 8px;
-  background: rgb(7 7 14 / 0.86);
-  text-align: center;
-}
-
-.moment.ended { justify-self: end }
-.moment:hover, .moment[aria-pressed=true] { border-color: var(--mark) }
-.moment small { color: var(--mark) }
-
-.moment canvas {
-  width: 100%;
-  height: auto;
-  border-radius: 8px;
-  background: var(--panel);
-}
-
-.moment .figure span {
-  color: var(--faint);
-  font-size: 0.85rem;
-}
-
-.replaying { grid-template-columns: auto 1fr auto; min-height: 0; padding-block: 2px 0 }
-.replaying .track { margin-block: 18px }
-.clarity { fill: #454a8c }
-.replaying .track > svg { background: var(--panel) }
-
-.marker {
-  position: absolute;
-  inset-block: 0;
-  border-left: 2px solid var(--mark);
-  translate: -50%;
-}
-
-/* Another line shows through this one when they're at the same instant. */
-.marker.readable { border-left-style: dashed }
-
-/* A label is centered on its line, but never leaves its own stretch of the track. */
-.label {
-  --from: 0%;
-  --to: 100%;
-  --width: 9ch;
-  --other-width: 4ch;
-
-  position: absolute;
-  top: 100%;
-  left: clamp(var(--from), var(--at) - var(--width) / 2, var(--to) - var(--width));
-  width: var(--width);
-  color: var(--mark);
-  font-size: 0.75rem;
-  font-weight: 700;
-  line-height: 18px;
-  text-align: center;
-}
-
-.label.clearest { top: auto; bottom: 100% }
-.label.ended { --width: 4ch; --other-width: 9ch }
-
-/* The two below the graph divide it between them. */
-.label.first { --to: clamp(var(--width), var(--between), 100% - var(--other-width)) }
-.label.second { --from: clamp(var(--other-width), var(--between), 100% - var(--width)) }
-
-.playhead {
-  position: absolute;
-  top: 50%;
-  width: 14px;
-  height: 14px;
-  border-radius: 50%;
-  background: var(--ink);
-  box-shadow: 0 0 0 2px var(--night);
-  translate: -50% -50%;
-}
-
-.track:has(:focus-visible) .playhead { outline: 2px solid var(--ink); outline-offset: 3px }
-
-/* The real slider is unseen. It's wider than the graph by its thumb, so that the two line up. */
-.track input {
-  position: absolute;
-  inset: 0 -8px;
-  width: calc(100% + 16px);
-  max-width: none;
-  height: 100%;
-  margin: 0;
-  opacity: 0;
-  cursor: ew-resize;
-}
-
-.caption {
-  padding: 0 12px 4px;
-  font-size: clamp(0.8rem, min(1.9vh, 3.6vw), 1rem);
-  line-height: 1.25;
-  text-align: center;
-}
-
-.hint { color: var(--faint) }
 
 /* The end of a night */
 
@@ -548,62 +403,12 @@ dialog.recent {
 .recent small { color: var(--faint); font-size: 0.8em }
 .recent b { color: var(--amber); font-size: 1.15em }
 
-/* With no room beside the puddle, the verdict and the close-ups go below it. */
-@media (width < 960px) or (height < 620px) or (aspect-ratio < 5 / 4) {
-  .review {
-    grid-area: auto;
-    grid-template-columns: repeat(2, minmax(0, 1fr));
-    gap: 8px;
-    max-width: 36rem;
-    padding: 4px 12px 0;
-  }
-
-  .verdict {
-    padding: 0;
-    border: 0;
-    font-size: clamp(0.8rem, 1.9vh, 0.9rem);
-    line-height: 1.25;
-  }
-
-  .verdict h2 { font-size: 1.35em }
-
-  .moment {
-    grid-template-columns: minmax(0, 62px) 1fr;
-    align-items: center;
-    width: 100%;
-    padding: 5px;
-    text-align: left;
-  }
-
-  .moment small { letter-spacing: 0.03em; white-space: normal }
-}
-
 @media (width < 720px) {
   .game > header { padding-inline: 12px }
-
-  .dashboard {
-    grid-template-columns: 4.6rem 1fr 5.6rem;
-    gap: 18px;
-    min-height: 76px;
-    padding-inline: 12px;
-  }
 
   .welcome { gap: 14px; padding-top: 10px; font-size: 0.9rem }
   .welcome ol { gap: 8px }
   .welcome b { font-size: 1rem }
-  .prize b { font-size: 1.6rem }
-  .track { --track-height: 28px }
-  .replaying { grid-template-columns: auto 1fr auto; gap: 10px }
-  .replaying button.primary { padding-inline: 16px }
-
-  /* On one line, it would leave no room for the timeline. */
-  .replaying button.back {
-    width: 7.5em;
-    padding: 6px 8px;
-    font-size: 0.8rem;
-    line-height: 1.25;
-    white-space: normal;
-  }
 
   .summary { inset-block-start: 12%; font-size: 0.9rem }
   .summary .row button { padding-inline: 14px; font-size: 0.9rem }
@@ -658,24 +463,10 @@ dialog.recent {
 @media (height < 480px) {
   .game { padding-bottom: 10px }
   .game > header { min-height: 0; padding-block: 0 }
-  .figure b, .prize b { font-size: 1rem }
-  .dashboard { min-height: 0; padding-block: 2px 6px }
-  .track { --track-height: 20px }
-  .moment { grid-template-columns: minmax(0, 46px) 1fr; gap: 6px; padding: 3px }
-  .replaying { padding-block: 0 }
-  .caption { padding-bottom: 2px }
 }
 
 /* A short, wide window has no room for the verdict below the puddle, so it goes beside it. */
 @media (height < 620px) and (aspect-ratio >= 5 / 4) {
   .is-reviewing { grid-template: auto minmax(130px, 1fr) auto auto / minmax(0, 1fr) min(62%, 40rem) }
   .is-reviewing > :is(header, .dashboard, .caption, .choices) { grid-column: 1 / -1 }
-
-  .review {
-    grid-area: 2 / 2;
-    align-self: center;
-    gap: 4px 8px;
-    max-width: none;
-    padding: 0 8px 2px 4px;
-  }
 }
