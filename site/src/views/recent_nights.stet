@@ -39,7 +39,7 @@ pub view RecentNights(nights: List<Progress>) {
 
   <GuardedDialog class="recent panel" aria-labelledby="recent-title" on.close={go_back()}>
     <header>
-      <h2 id="recent-title">"Recent nights"</h2>
+      <h2 id="recent-title" class="heading">"Recent nights"</h2>
       <button class="secondary" autofocus on.click={go_back()}>"Back"</button>
     </header>
     <ol>

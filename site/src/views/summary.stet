@@ -13,7 +13,7 @@ pub view Summary() {
   live signs_read = game.night.outcomes.count(outcome => outcome.is_right())
 
   <section class="briefing summary">
-    <h2>{rank(@score)}</h2>
+    <h2 class="heading">{rank(@score)}</h2>
     <p class="total">{@score.with_commas()}</p>
     <p class="tally">
       "You read {@signs_read} of {game.night.outcomes.size} signs. "
@@ -38,7 +38,7 @@ view Buttons() {
     await challenge.copy_link(game.night)
   }
 
-  <div class="row">
+  <div class="row actions">
     <button
       id="main-button"
       class="primary"

@@ -15,7 +15,7 @@ pub view Welcome() {
     if game.progress.stage == :lit {
       <p class="forfeit">"This sign has already lit, so continuing scores it as unanswered."</p>
     }
-    <div class="row">
+    <div class="row actions">
       <button id="main-button" class="primary" autofocus on.click={game.start_or_continue()}>
         if game.progress.has_begun() { "Continue the night" } else { "Start the night" }
       </button>
