@@ -1,5 +1,5 @@
 import test_tabs { BrowserTab, css, wait }
-import ./player {
+import ./helpers {
   figure, open_game, right_sign, start_night, street_color, watch_until, wrong_sign,
 }
 
@@ -45,10 +45,10 @@ test "the meter shows the prize and the next taxi" {
 test "a right answer scores what the meter showed, and only once" {
   tab = start_night()
   watch_until(tab, 1200ms)
-  tab.click("Sign {right_sign(0)}")
+  tab.click("Sign {right_sign(1, 0)}")
   expect figure(tab, "score") == "856" and tab.is_visible("You read it! +856")
-  tab.press("{right_sign(0)}")
-  tab.press("{wrong_sign(0)}")
+  tab.press("{right_sign(1, 0)}")
+  tab.press("{wrong_sign(1, 0)}")
   expect figure(tab, "score") == "856" and tab.texts(css(".tag")) == ["The sign"]
   tab.click("Next sign")
   expect figure(tab, "progress") == "2 of 6" and tab.count(css(".tag")) == 0
@@ -57,10 +57,10 @@ test "a right answer scores what the meter showed, and only once" {
 test "a wrong answer scores nothing, and the real sign is pointed out" {
   tab = start_night()
   watch_until(tab, 200ms)
-  tab.press("{wrong_sign(0)}")
+  tab.press("{wrong_sign(1, 0)}")
   expect figure(tab, "score") == "0"
-  expect tab.texts(css(".choice:nth-child({wrong_sign(0)}) .tag")) == ["Your pick"]
-  expect tab.texts(css(".choice:nth-child({right_sign(0)}) .tag")) == ["The sign"]
+  expect tab.texts(css(".choice:nth-child({wrong_sign(1, 0)}) .tag")) == ["Your pick"]
+  expect tab.texts(css(".choice:nth-child({right_sign(1, 0)}) .tag")) == ["The sign"]
 }
 
 test "no answer is taken before the sign lights up, or for a sign that isn't there" {

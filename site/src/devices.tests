@@ -1,6 +1,6 @@
 // The page on small screens, with less motion, and in careless hands.
 import test_tabs { css, wait }
-import ./player { figure, open_game, right_sign, start_night, street_color, watch_until }
+import ./helpers { figure, open_game, right_sign, start_night, street_color, watch_until }
 
 with test_tabs
 
@@ -60,7 +60,7 @@ test "a round can be played by keyboard alone" {
   tab.press("enter")
   tab.press("space")
   wait(2500ms)
-  tab.press("{right_sign(0)}")
+  tab.press("{right_sign(1, 0)}")
   expect figure(tab, "score") == "856" and tab.is_focused("Next sign")
   tab.press("enter")
   expect tab.is_focused("Hail a taxi")
@@ -69,7 +69,7 @@ test "a round can be played by keyboard alone" {
 test "a double click doesn't skip a sign, or start its clock" {
   tab = start_night()
   watch_until(tab, 200ms)
-  tab.double_click("Sign {right_sign(0)}")
+  tab.double_click("Sign {right_sign(1, 0)}")
   expect figure(tab, "score") == "976"
   tab.double_click("Next sign")
   expect figure(tab, "progress") == "2 of 6" and tab.is_visible("Hail a taxi")

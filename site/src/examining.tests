@@ -1,6 +1,9 @@
-// Pressing the choices in a replay. Night 77's right choices are 3, 4, 3, 4, 4 and 5.
-import test_tabs { BrowserTab, TestColor, css, wait }
-import ./player { figure, open_game, replay_after, start_night, street_color, watch_until }
+// Pressing the choices in a replay.
+import test_tabs { BrowserTab, css, wait }
+import ./helpers {
+  close_up, figure, open_game, replay_after, right_sign, right_signs, start_night, street_color,
+  watch_until,
+}
 import ./rules/clues { Solution }
 import ./rules/night { RoundIndex, deal_round }
 
@@ -29,16 +32,11 @@ fn is_clue_ringed(tab: BrowserTab, index: RoundIndex, sign: Int) -> Bool {
   })
 }
 
-fn close_ups(tab: BrowserTab) -> List<TestColor> {
-  ["clearest", "ended"].flat_map(moment => {
-    List.filled_by(6, i => tab.color_at(css(".moment.{moment} canvas"), F64(20 + 18 * i), 65))
-  })
-}
-
 test "pressing a choice shows its clue, and leaves the rest of the replay alone" {
   set_time_limit(120s)
-  tab = replay_after([3], 200ms)
-  (pictures, graph) = (close_ups(tab), tab.attribute(css(".clarity"), "points"))
+  tab = replay_after(right_signs(77, rounds: 1), 200ms)
+  pictures = (close_up(tab, "clearest"), close_up(tab, "ended"))
+  graph = tab.attribute(css(".clarity"), "points")
   (words, saved) = (tab.texts(css(".verdict, .moment")), tab.stored(:local, "nights"))
   wait(250ms)
   tab.press("1")
@@ -49,19 +47,20 @@ test "pressing a choice shows its clue, and leaves the rest of the replay alone"
   expect shown(tab) == ("177", "The green stripe rules out sign 1.", green)
   expect is_clue_ringed(tab, 0, 1) and not is_clue_ringed(tab, 0, 4)
   expect tab.texts(css(".choice:has(.marked) kbd")) == ["1", "3"]
-  expect close_ups(tab) == pictures and tab.attribute(css(".clarity"), "points") == graph
+  expect (close_up(tab, "clearest"), close_up(tab, "ended")) == pictures
+  expect tab.attribute(css(".clarity"), "points") == graph
   expect tab.texts(css(".verdict, .moment")) == words
 
   tab.click("Sign 2")
   expect shown(tab) == ("177", "The green stripe rules out sign 2.", green)
-  tab.click("Sign 3")
+  tab.click("Sign {right_sign(77, 0)}")
   expect shown(tab) == ("260", "The amber fin rules out sign 4.", amber)
   expect is_clue_ringed(tab, 0, 4) and tab.texts(css(".examined kbd")) == ["4"]
   expect figure(tab, "score") == "976" and tab.stored(:local, "nights") == saved
 }
 
 test "scrubbing, a close-up or watching again goes back to the deciding detail" {
-  tab = replay_after([3], 200ms)
+  tab = replay_after(right_signs(77, rounds: 1), 200ms)
   wait(1s)
   for (control, tick) in [
     ("input", "100"), (".moment.clearest", "282"), (".moment.ended", "20"),
@@ -75,9 +74,9 @@ test "scrubbing, a close-up or watching again goes back to the deciding detail" 
 }
 
 test "the real sign stands for the last wrong choice, and not for the player's pick" {
-  tab = replay_after([3, 4, each(2, 3)], 200ms)
+  tab = replay_after(right_signs(77, rounds: 2) + [each(2, right_sign(77, 2))], 200ms)
   wait(1s)
-  tab.press("3")
+  tab.press("{right_sign(77, 2)}")
   expect (shown(tab).0, shown(tab).1) == ("1073", "The cyan curl of steam rules out sign 1.")
   tab.press("6")
   expect shown(tab).0 == "1073"
@@ -109,8 +108,8 @@ test "the choices do nothing for half a second, however the round ends" {
 test "an answer's key that's held down doesn't move the replay" {
   tab = start_night("/?night=77")
   watch_until(tab, 200ms)
-  tab.key_down("3")
+  tab.key_down("{right_sign(77, 0)}")
   wait(2s)
-  tab.key_repeat("3")
+  tab.key_repeat("{right_sign(77, 0)}")
   expect shown(tab) == ("282", "", amber)
 }

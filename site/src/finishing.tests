@@ -1,21 +1,11 @@
 // Whole nights, and what comes after them.
 import test_tabs { BrowserTab, css, wait }
-import ./player {
-  answer_signs, figure, open_game, right_sign, start_night, watch_until, wrong_sign,
+import ./helpers {
+  answer_signs, figure, open_game, right_sign, right_signs, right_then_wrong, start_night,
+  watch_until, wrong_sign,
 }
 
 with test_tabs
-
-// Answers each sign after 0.2 seconds, for 976 points if it's among the first `right`.
-fn play_night(tab: BrowserTab, right: Int) {
-  for index in 0..6 {
-    watch_until(tab, 200ms)
-    tab.press("{if index < right { right_sign(index) } else { wrong_sign(index) }}")
-    tab.click(if index < 5 { "Next sign" } else { "Finish" })
-  }
-}
-
-const one_right_in_77 = [3, 1, 1, 1, 1, 1]
 
 // The lines of a picture's last five tubes, which are its details.
 fn details_in(tab: BrowserTab, picture: Str) -> List<Text?> {
@@ -31,7 +21,7 @@ test "a night ends with its score, and how each sign went" {
   var hanging = List<List<Text?>>()
   for index, time in [1200ms, 200ms, 18950ms, 6450ms, 450ms, 3200ms] {
     watch_until(tab, time)
-    tab.press("{if index == 1 { wrong_sign(index) } else { right_sign(index) }}")
+    tab.press("{if index == 1 { wrong_sign(1, index) } else { right_sign(1, index) }}")
     hanging.push(details_in(tab, ".hanging"))
     tab.press("enter")
   }
@@ -57,12 +47,12 @@ test "a night ends with its score, and how each sign went" {
 test "the best score outlasts a reload, and a worse night" {
   set_time_limit(120s)
   tab = start_night()
-  play_night(tab, 2)
+  answer_signs(tab, right_then_wrong(1, 2))
   tab.visit("/?night=77")
   wait(500ms)
   expect figure(tab, "best") == "1,952"
   tab.click("Start the night")
-  answer_signs(tab, one_right_in_77)
+  answer_signs(tab, right_then_wrong(77, 1))
   expect tab.texts(css(".tally")) == ["You read 1 of 6 signs. Your best is 1,952."]
 }
 
@@ -72,8 +62,8 @@ test "a worse night in a second tab doesn't replace the best score" {
   for index in 0..6 {
     first.click("Hail a taxi")
     watch_until(second, 200ms)
-    first.press("{right_sign(index)}")
-    second.press("{one_right_in_77[index]}")
+    first.press("{right_sign(1, index)}")
+    second.press("{right_then_wrong(77, 1)[index]}")
     for tab in [first, second] { tab.press("enter") }
   }
 
@@ -87,7 +77,7 @@ test "a tab that slept through another's best night doesn't replace that score" 
   tab.hide()
   tab.store(:local, "best-score", "5000", is_heard: false)
   tab.show()
-  play_night(tab, 1)
+  answer_signs(tab, right_then_wrong(1, 1))
   expect tab.stored(:local, "best-score") == "5000"
   expect tab.texts(css(".tally")) == ["You read 1 of 6 signs. Your best is 5,000."]
 }
@@ -96,7 +86,7 @@ test "a night can be finished when there's no room to save its score" {
   set_time_limit(120s)
   tab = start_night()
   tab.set_storage_full(true)
-  play_night(tab, 2)
+  answer_signs(tab, right_then_wrong(1, 2))
   expect tab.texts(css(".total")) == ["1,952"]
 }
 
@@ -106,7 +96,7 @@ test "a challenge carries the night and the score, there and back" {
   expect tab.texts(css(".friend-score"))
     == ["A friend scored 2,500 on these signs. Can you beat that?"]
   tab.click("Start the night")
-  play_night(tab, 3)
+  answer_signs(tab, right_then_wrong(1, 3))
   expect tab.texts(css(".friend-score")) == ["You beat your friend by 428."]
   tab.click("Challenge a friend")
   expect (tab.copied() else "").ends_with("/?night=1&beat=2928")
@@ -117,11 +107,11 @@ test "the friend's score counts only on the night that they sent" {
   set_time_limit(120s)
   tab = open_game("/?night=1&beat=0")
   tab.click("Start the night")
-  play_night(tab, 0)
+  answer_signs(tab, right_then_wrong(1, 0))
   expect tab.texts(css(".friend-score")) == ["You tied with your friend."]
   tab.click("Challenge a friend")
   tab.click("Play another night")
-  play_night(tab, 0)
+  answer_signs(tab, [1, 1, 1, 1, 1, 1])
   expect tab.is_visible("Play another night") and tab.count(css(".friend-score")) == 0
   expect not tab.has_text(css(".summary"), "Link copied.")
 }
@@ -136,10 +126,10 @@ test "a damaged link still gives a game, with nobody to beat" {
 test "the summary ranks the night by its score" {
   set_time_limit(120s)
   (signs, time, rank, score) = each(
-    ([3, 1, 1, 1, 1, 1], 200ms, "Soaked to the socks", "976"),
-    ([3, 4, 1, 1, 1, 1], 200ms, "Window shopper", "1,952"),
-    ([3, 4, 3, 4, 4, 5], 200ms, "Puddle oracle", "5,856"),
-    ([3, 4, 3, 4, 4, 5], 3200ms, "Veteran cabbie", "3,846"),
+    (right_then_wrong(77, 1), 200ms, "Soaked to the socks", "976"),
+    (right_then_wrong(77, 2), 200ms, "Window shopper", "1,952"),
+    (right_signs(77), 200ms, "Puddle oracle", "5,856"),
+    (right_signs(77), 3200ms, "Veteran cabbie", "3,846"),
   )
   tab = start_night("/?night=77")
   answer_signs(tab, signs, time)

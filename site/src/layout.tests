@@ -1,7 +1,8 @@
 // Where the puddle and the choices fall on the screen, in windows of every shape.
 import test_tabs { BoundingBox, BrowserTab, css, wait }
-import ./player {
-  answer_signs, open_game, played, remember, replay_after, start_night, watch_until,
+import ./helpers {
+  answer_signs, open_game, played, remember, replay_after, right_sign, right_signs,
+  right_then_wrong, start_night, watch_until,
 }
 import ./rules/night { NightNumber, deal_round }
 import ./rules/sign { Sign }
@@ -13,6 +14,14 @@ const windows = [
   (320, 568), (390, 800), (280, 1000), (667, 375), (844, 390), (719, 480), (720, 479), (768, 1024),
   (959, 620), (960, 620), (960, 768), (1300, 1040), (1280, 720), (2560, 1440),
 ]
+
+// Every mix of these is tried, down to a small phone either way up, less its browser's bars.
+const widths = [320, 375, 480, 568, 667, 719, 720, 844, 959, 960, 1366]
+const heights = [300, 340, 479, 480, 553, 619, 620, 679, 680, 900]
+
+const mixed_windows = widths
+  .flat_map(width => heights.map(height => (width, height)))
+  .filter(((width, height)) => width >= 568 or height >= 480)
 
 fn is_inside(box: BoundingBox, outer: BoundingBox) -> Bool {
   outer.x <= box.x
@@ -39,18 +48,24 @@ fn unfaded(street: BoundingBox) -> BoundingBox {
   BoundingBox { ..street, x: street.x + 0.04 * street.width, width: 0.92 * street.width }
 }
 
-fn windows_that_hide_some_reflection(tab: BrowserTab) -> List<(Int, Int)> {
-  windows.filter(((width, height)) => {
+// The windows in which the reflection is tiny, cropped or covered, or in which it can't be seen
+// with all of `parts` at once, when nothing is scrolled.
+fn windows_that_hide(tab: BrowserTab, parts: Str, among: [(Int, Int)]) -> List<(Int, Int)> {
+  among.filter(((width, height)) => {
     tab.resize(width, height)
-    street = tab.bounding_box(css(".street"))
-    reflection = reflection_in(street)
+    [page, street] = tab.bounding_boxes(css("html, .street")) else panic("there's one of each")
     window = BoundingBox { x: 0, y: 0, width: F64(width), height: F64(height) }
-    others = tab.bounding_boxes(css("header, .dashboard, .choice, .verdict, .moment"))
-    not is_inside(reflection, unfaded(street))
-      or not is_inside(reflection, window)
+    top_of_page = BoundingBox { ..page, height: F64(height) }
+    reflection = reflection_in(street)
+    others = tab.bounding_boxes(css("header, .dashboard, .choice, .verdict, .moment, {parts}"))
+    reflection.width < 135.0
+      or not [window, top_of_page, unfaded(street)].all(outer => is_inside(reflection, outer))
       or others.any(box => box.overlaps(reflection))
+      or not tab.bounding_boxes(css(parts)).all(box => is_inside(box, top_of_page))
   })
 }
+
+const replay_parts = ".verdict, .moment, .moment *, .dashboard"
 
 test "no window crops or covers any of the reflection, in a round or in its replay" {
   set_time_limit(300s)
@@ -60,33 +75,11 @@ test "no window crops or covers any of the reflection, in a round or in its repl
     // These rounds have four, five and six choices.
     is_measured = index % 2 == 0
     watch_until(tab, 200ms)
-    if is_measured { expect windows_that_hide_some_reflection(tab) == [] }
+    if is_measured { expect windows_that_hide(tab, "header", windows) == [] }
     tab.press("1")
-    if is_measured { expect windows_that_hide_some_reflection(tab) == [] }
+    if is_measured { expect windows_that_hide(tab, "header", windows) == [] }
     tab.press("enter")
   }
-}
-
-// Every mix of these is tried, down to a small phone either way up, less its browser's bars.
-const widths = [320, 375, 480, 568, 667, 719, 720, 844, 959, 960, 1366]
-const heights = [300, 340, 479, 480, 553, 619, 620, 679, 680, 900]
-
-// The windows that can't show the reflection and all of `parts` at once, with nothing scrolled.
-fn windows_too_small_for(tab: BrowserTab, parts: Str) -> List<(Int, Int)> {
-  sizes = widths.flat_map(width => heights.map(height => (width, height)))
-  sizes.filter(((width, height)) => {
-    if width < 568 and height < 480 { return false }
-
-    tab.resize(width, height)
-    [page, street] = tab.bounding_boxes(css("html, .street")) else panic("there's one of each")
-    window = BoundingBox { ..page, height: F64(height) }
-    reflection = reflection_in(street)
-    boxes = tab.bounding_boxes(css(parts))
-    reflection.width < 135.0
-      or not is_inside(reflection, window)
-      or not is_inside(reflection, unfaded(street))
-      or boxes.any(box => not is_inside(box, window) or box.overlaps(reflection))
-  })
 }
 
 test "all that a round needs fits any window at once, and so does all that its replay needs" {
@@ -103,12 +96,12 @@ test "all that a round needs fits any window at once, and so does all that its r
   }
 
   watch_until(tab, 200ms)
-  expect windows_too_small_for(tab, ".dashboard, .choice") == []
+  expect windows_that_hide(tab, ".dashboard, .choice", mixed_windows) == []
   tab.press("1")
-  expect windows_too_small_for(tab, ".verdict, .moment, .moment *, .dashboard") == []
+  expect windows_that_hide(tab, replay_parts, mixed_windows) == []
 }
 
-test "so does a replay from the recap, with its longer button and a clue's caption" {
+test "a replay from the recap fits any window, with its longer button and a clue's caption" {
   set_time_limit(300s)
   tab = start_night("/?night=77")
   answer_signs(tab, [1, 1, 1, 1, 1, 1])
@@ -117,8 +110,8 @@ test "so does a replay from the recap, with its longer button and a clue's capti
   tab.click(css(".recap li:nth-child(3) button"))
   wait(1s)
   tab.press("1")
-  expect windows_too_small_for(tab, ".verdict, .moment, .moment *, .dashboard") == []
-  expect windows_that_hide_some_reflection(tab) == [] and windows_with_a_covered_label(tab) == []
+  expect windows_that_hide(tab, replay_parts, mixed_windows) == []
+  expect windows_that_hide(tab, "header", windows) == [] and windows_with_a_covered_label(tab) == []
   for (width, height) in windows {
     tab.resize(width, height)
     expect not tab.overflows_horizontally(css("html"))
@@ -148,7 +141,7 @@ test "the timeline and every choice can be seen together, on all but the smalles
 test "the fullest summary stays clear of the header and the recap" {
   set_time_limit(300s)
   tab = start_night("/?night=77&beat=3000")
-  answer_signs(tab, [3, 1, 1, 1, 1, 1])
+  answer_signs(tab, right_then_wrong(77, 1))
   tab.click("Challenge a friend")
   expect tab.is_visible("Recent nights")
   for (width, height) in windows[..]
@@ -162,7 +155,7 @@ test "the fullest summary stays clear of the header and the recap" {
 test "on the first screen, Recent nights fits beside the main button in any window" {
   set_time_limit(300s)
   tab = open_game(each("/?night=5", "/?night=77&beat=3000"))
-  remember(tab, [played(77, [3, 4], :lit)])
+  remember(tab, [played(77, right_signs(77, rounds: 2), :lit)])
   expect tab.is_visible("Recent nights")
   for (width, height) in windows {
     tab.resize(width, height)
@@ -177,9 +170,8 @@ test "on the first screen, Recent nights fits beside the main button in any wind
 // Ten nights with the longest numbers. The first has a score of four digits, and is unfinished.
 fn open_widest_list(address: Str) -> BrowserTab {
   tab = open_game(address)
-  right = List.filled_by(5, i => deal_round(888_888, i).puzzle.answer + 1)
   others = List.filled_by(9, i => played(NightNumber(999_999 - i), [1, 1, 1, 1, 1, 1]))
-  remember(tab, [played(888_888, right, :lit)] + others)
+  remember(tab, [played(888_888, right_signs(888_888, rounds: 5), :lit)] + others)
   tab.click("Recent nights")
   tab
 }
@@ -241,7 +233,7 @@ test "none of the timeline's labels covers another, or a button" {
   // The sign is readable at 2.60 seconds, which is near the end of its replay.
   tab = start_night("/?night=77")
   watch_until(tab, each(200ms, 2450ms, 2950ms, 17950ms))
-  tab.press("3")
+  tab.press("{right_sign(77, 0)}")
   expect windows_with_a_covered_label(tab) == []
 }
 

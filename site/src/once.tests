@@ -1,6 +1,9 @@
-// A night is played once. Night 77's right choices are 3, 4, 3, 4, 4 and 5.
+// A night is played once.
 import test_tabs { css }
-import ./player { answer_signs, figure, open_game, standing, start_night, watch_until }
+import ./helpers {
+  answer_signs, figure, open_game, right_sign, right_signs, right_then_wrong, standing, start_night,
+  watch_until,
+}
 
 with test_tabs
 
@@ -22,9 +25,9 @@ test "a finished night's link opens its summary, and can't be played again" {
 test "a new best is announced once, even after a reload in the last replay" {
   set_time_limit(120s)
   tab = start_night("/?night=77")
-  answer_signs(tab, [3, 1, 1, 1, 1])
+  answer_signs(tab, right_then_wrong(77, 1)[..5])
   watch_until(tab, 200ms)
-  tab.press("5")
+  tab.press("{right_sign(77, 5)}")
   tab.reload()
   expect figure(tab, "best") == "1,952"
   tab.click("Continue the night")
@@ -41,7 +44,7 @@ test "with no room to save, a night is played to its end, and an old best stays"
   tab.set_storage_full(true)
   tab.reload()
   tab.click("Start the night")
-  answer_signs(tab, [3, 4, 3, 4, 4, 5], 3200ms)
+  answer_signs(tab, right_signs(77), 3200ms)
   expect tab.texts(css(".total, .tally")) == ["3,846", "You read 6 of 6 signs. Your best is 5,000."]
   expect tab.stored(:local, "best-score") == "5000" and tab.stored(:local, "nights") is none
 }
@@ -49,9 +52,9 @@ test "with no room to save, a night is played to its end, and an old best stays"
 test "steps that there was no room for are saved once there is" {
   tab = start_night("/?night=77")
   tab.set_storage_full(true)
-  answer_signs(tab, [3])
+  answer_signs(tab, right_signs(77, rounds: 1))
   tab.set_storage_full(false)
-  answer_signs(tab, [4])
+  answer_signs(tab, [right_sign(77, 1)])
   tab.reload()
   expect standing(tab) == ("3 of 6", "1,952")
 }
@@ -62,7 +65,7 @@ test "with saved nights that can't be read, a night is played to its end and kep
   for key in ["nights", "best-night"] { tab.store(:local, key, "\{\"nights\":[") }
   tab.reload()
   tab.click("Start the night")
-  answer_signs(tab, [3, 4, 3, 4, 4, 5])
+  answer_signs(tab, right_signs(77))
   expect tab.texts(css(".tally")) == ["You read 6 of 6 signs. That's your best night yet."]
   tab.reload()
   expect tab.texts(css(".total")) == ["5,856"]

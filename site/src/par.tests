@@ -1,6 +1,6 @@
-// Clues and par, as a player meets them. Night 77's right choices are 3, 4, 3, 4, 4 and 5.
+// Clues and par, as a player meets them.
 import test_tabs { BrowserTab, css, wait }
-import ./player { answer_signs, replay_after, start_night, watch_until }
+import ./helpers { answer_signs, replay_after, right_signs, start_night, watch_until }
 
 with test_tabs
 
@@ -16,7 +16,7 @@ fn outs(tab: BrowserTab) -> List<Text> {
 fn struck(tab: BrowserTab) -> List<Text> { tab.texts(css(".struck kbd")) }
 
 test "a quick right answer beats par" {
-  expect verdict(replay_after([3], 200ms)) == [
+  expect verdict(replay_after(right_signs(77, rounds: 1), 200ms)) == [
     "You read it! +976",
     "The deciding detail was the amber fin. It was clearest at 2.82 s, and you answered 2.62 s before that.",
     "Readable at 2.60 s, for a par of 688. You beat par by 288.",
@@ -24,7 +24,7 @@ test "a quick right answer beats par" {
 }
 
 test "a slow one falls short of the same par" {
-  expect verdict(replay_after([3], 3200ms)) == [
+  expect verdict(replay_after(right_signs(77, rounds: 1), 3200ms)) == [
     "You read it! +641",
     "The deciding detail was the amber fin. It was clearest at 3.73 s, and you answered 0.53 s before that.",
     "Readable at 2.60 s, for a par of 688. You were 47 short of par.",
@@ -44,14 +44,14 @@ test "a wrong answer came too soon, or missed its clue" {
 }
 
 test "an answer that's sooner than the readable instant may only match par" {
-  tab = replay_after([3, 4], 3200ms)
+  tab = replay_after(right_signs(77, rounds: 2), 3200ms)
   expect verdict(tab)[2] == "Readable at 5.16 s, for a par of 641. You matched par."
   expect outs(tab) == ["Out at 5.09 s", "Out at 5.16 s", "Out at 2.70 s", ""]
 }
 
 test "a round that runs out has a par, and nothing to compare with it" {
   tab = start_night("/?night=77")
-  answer_signs(tab, [3])
+  answer_signs(tab, right_signs(77, rounds: 1))
   watch_until(tab, 18200ms)
   expect verdict(tab)[1..] == [
     "The deciding detail was the violet crown. It was clearest at 11.34 s, and you didn't answer.",
@@ -60,7 +60,7 @@ test "a round that runs out has a par, and nothing to compare with it" {
 }
 
 test "after a lucky guess, the replay runs on until the sign was readable" {
-  tab = replay_after([3, 4, 3], 200ms)
+  tab = replay_after(right_signs(77, rounds: 3), 200ms)
   wait(2s)
   expect (tab.attribute("Replay time", "max"), tab.value("Replay time")) == (some("1199"), "1100")
   expect tab.texts(css(".verdict b")) == ["cyan curl of steam"]
@@ -75,7 +75,7 @@ test "a sign whose clue never stays clear is readable at the last instant" {
 }
 
 test "the timeline marks the readable instant" {
-  tab = replay_after([3], 3200ms)
+  tab = replay_after(right_signs(77, rounds: 1), 3200ms)
   expect tab.texts(css(".label")) == ["Clearest", "You", "Readable"]
 
   // That's 2.60 seconds of 6.99.
@@ -85,7 +85,7 @@ test "the timeline marks the readable instant" {
 }
 
 test "scrubbing shows the row narrowing to one, and widening again" {
-  tab = replay_after([3], 200ms)
+  tab = replay_after(right_signs(77, rounds: 1), 200ms)
   expect outs(tab) == ["Out at 1.77 s", "Out at 1.77 s", "", "Out at 2.60 s"]
   for (tick, signs) in [(176, ""), (177, "1 2"), (259, "1 2"), (260, "1 2 4"), (0, "")] {
     tab.type("Replay time", "{tick}")
@@ -115,7 +115,7 @@ test "a round that runs out has a close-up of its last chance, which takes the r
 }
 
 test "the timeline can be scrubbed by the arrows, Home and End" {
-  tab = replay_after([3], 200ms)
+  tab = replay_after(right_signs(77, rounds: 1), 200ms)
   wait(2s)
   expect tab.value("Replay time") == "282"
   tab.press_in("Replay time", "left")

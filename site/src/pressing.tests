@@ -1,6 +1,8 @@
-// Double and late presses, at full speed. Night 77's right choices are 3, 4, 3, 4, 4 and 5.
+// Double and late presses, at full speed.
 import test_tabs { BrowserTab, css, wait }
-import ./player { open_game, played, remember, saves, standing, watch_until }
+import ./helpers {
+  open_game, played, remember, right_sign, right_signs, saves, standing, watch_until,
+}
 import ./rules/night { NightNumber }
 import ./rules/progress { Stage }
 
@@ -19,7 +21,7 @@ fn continue_77(signs: [Int], stage: Stage = :studying, address: Str = "/?night=7
 fn open_full_list() -> BrowserTab {
   tab = open_game("/?night=9")
   finished = List.filled_by(9, i => played(NightNumber(9 - i), [1, 1, 1, 1, 1, 1]))
-  remember(tab, finished + [played(77, [3, 4], :lit, at: 320)])
+  remember(tab, finished + [played(77, right_signs(77, rounds: 2), :lit, at: 320)])
   tab.click("Recent nights")
   wait(500ms)
   tab
@@ -47,9 +49,9 @@ test "Enter twice on a recent night stops at Continue the night, and saves nothi
 
 test "Enter twice on a choice stops at its replay, and on Next sign at the study" {
   set_time_limit(120s)
-  (tab, gap) = (continue_77([3, 4]), each(200ms, 350ms))
+  (tab, gap) = (continue_77(right_signs(77, rounds: 2)), each(200ms, 350ms))
   watch_until(tab, 3200ms)
-  enter_twice(tab, "Sign 3", gap)
+  enter_twice(tab, "Sign {right_sign(77, 2)}", gap)
   expect tab.is_visible("You read it! +641") and standing(tab) == ("3 of 6", "1,923")
   wait(1s)
   enter_twice(tab, "Next sign", gap)
@@ -59,7 +61,7 @@ test "Enter twice on a choice stops at its replay, and on Next sign at the study
 
 test "Enter twice on Finish stops at the summary, and a later one starts another night" {
   set_time_limit(120s)
-  tab = continue_77([3, 4, 3, 4, 4, 5], :reviewing, "/?night=77&beat=4000")
+  tab = continue_77(right_signs(77), :reviewing, "/?night=77&beat=4000")
   enter_twice(tab, "Finish", each(200ms, 350ms))
   expect tab.texts(css(".total, .friend-score")) == ["3,846", "Your friend is ahead by 154."]
   expect tab.address() == "/?night=77&beat=4000"
@@ -70,7 +72,7 @@ test "Enter twice on Finish stops at the summary, and a later one starts another
 
 test "a double or a late tap on a choice leaves the replay to freeze at its clearest" {
   set_time_limit(120s)
-  (tab, is_late) = (continue_77([3, 4]), each(false, true))
+  (tab, is_late) = (continue_77(right_signs(77, rounds: 2)), each(false, true))
   tab.resize(390, 750)
   watch_until(tab, if is_late { 18100ms } else { 200ms })
   if not is_late {
@@ -87,14 +89,14 @@ test "a double or a late tap on a choice leaves the replay to freeze at its clea
 
 test "a later Enter hails the taxi, and the earliest answer is counted at its time" {
   set_time_limit(120s)
-  tab = continue_77([3, 4], :reviewing)
+  tab = continue_77(right_signs(77, rounds: 2), :reviewing)
   enter_twice(tab, "Next sign", 700ms)
 
   // A press in the dark doesn't make this answer a repeat.
   wait(1250ms)
-  tab.press("3")
+  tab.press("{right_sign(77, 2)}")
   wait(100ms)
-  tab.press("3")
+  tab.press("{right_sign(77, 2)}")
   expect tab.texts(css(".moment.ended b")) == ["0.05 s"] and tab.is_visible("You read it! +994")
 }
 

@@ -1,17 +1,11 @@
-// Par in the summary, and the replays that its recap opens. Night 77's right choices are 3, 4, 3,
-// 4, 4 and 5.
+// Par in the summary, and the replays that its recap opens.
 import test_tabs { BrowserTab, css, wait }
-import ./player {
-  answer_signs, look_at_replay, open_game, replay_after, saves, standing, start_night, watch_until,
+import ./helpers {
+  answer_signs, finish_77_rightly, look_at_replay, open_game, replay_after, right_sign, right_signs,
+  saves, standing, watch_until,
 }
 
 with test_tabs
-
-fn finish_rightly() -> BrowserTab {
-  tab = start_night("/?night=77")
-  answer_signs(tab, [3, 4, 3, 4, 4, 5], 3200ms)
-  tab
-}
 
 // The game saved this before it had pars: night 77 misread throughout, and then night 1 begun.
 fn open_old_save(address: Str) -> BrowserTab {
@@ -29,7 +23,7 @@ fn open_sign(tab: BrowserTab, sign: Int) { tab.click(css(".recap li:nth-child({s
 
 test "the summary sets the score against the sum of the six pars" {
   set_time_limit(120s)
-  tab = finish_rightly()
+  tab = finish_77_rightly()
   expect tab.texts(css(".total, .summary .par")) == ["3,846", "Par was 3,293. You beat par by 553."]
   expect tab.texts(css(".recap .par")) == [688, 641, 521, 401, 521, 521].map(par => "Par {par}")
 }
@@ -42,13 +36,13 @@ test "a night that was saved before there were pars has the same one" {
 
 test "a sign in the recap opens its own replay, and nothing there changes the night" {
   set_time_limit(180s)
-  tab = replay_after([3], 3200ms)
+  tab = replay_after(right_signs(77, rounds: 1), 3200ms)
   tab.click("Next sign")
   watch_until(tab, 3200ms)
-  tab.press("4")
+  tab.press("{right_sign(77, 1)}")
   first_seen = look_at_replay(tab)
   tab.click("Next sign")
-  answer_signs(tab, [3, 4, 4, 5], 3200ms)
+  answer_signs(tab, right_signs(77)[2..], 3200ms)
   tab.click("Challenge a friend")
   (summary, saved, address) = (tab.screen(), saves(tab), tab.address())
   expect summary.contains("That's your best night yet.") and summary.contains("Link copied.")
@@ -126,7 +120,7 @@ test "a double click on a sign in the recap only opens its replay" {
 
 test "a number key works at once in a replay that's opened from the recap" {
   set_time_limit(120s)
-  tab = finish_rightly()
+  tab = finish_77_rightly()
 
   // The choices are still out of use from the last round's end.
   wait(500ms)
@@ -139,7 +133,7 @@ test "a number key works at once in a replay that's opened from the recap" {
 
 test "with reduced motion, a replay from the recap opens frozen, but can still be watched again" {
   set_time_limit(120s)
-  tab = finish_rightly()
+  tab = finish_77_rightly()
   tab.set_reduced_motion(true)
   open_sign(tab, 1)
   expect tab.value("Replay time") == "373"

@@ -1,19 +1,13 @@
-// The list of recent nights. Night 77's right choices are 3, 4, 3, 4, 4 and 5.
+// The list of recent nights.
 import test_tabs { BrowserTab, css, wait }
-import ./player {
-  answer_signs, look_at_replay, open_game, played, remember, replay_after, saves, standing,
-  start_night, watch_until,
+import ./helpers {
+  answer_signs, finish_77_rightly, look_at_replay, open_game, played, remember, replay_after,
+  right_sign, right_signs, saves, standing, start_night, watch_until,
 }
 import ./rules/night { NightNumber }
 import ./rules/progress { Progress }
 
 with test_tabs
-
-fn finish_77() -> BrowserTab {
-  tab = start_night("/?night=77")
-  answer_signs(tab, [3, 4, 3, 4, 4, 5], 3200ms)
-  tab
-}
 
 fn finish_with_ones(tab: BrowserTab, night: Int) {
   tab.visit("/?night={night}")
@@ -33,7 +27,7 @@ const line_of_1 = "Night 1 | 1,952 | Par 3,592"
 test "the summary lists the first night, and Back shows the summary as it was" {
   set_time_limit(120s)
   expect not open_game("/").is_visible("Recent nights")
-  tab = finish_77()
+  tab = finish_77_rightly()
   tab.click("Challenge a friend")
   (summary, saved, address) = (tab.screen(), saves(tab), tab.address())
   tab.click("Recent nights")
@@ -46,7 +40,7 @@ test "the summary lists the first night, and Back shows the summary as it was" {
 
 test "the first screen lists the latest night first, and Escape returns to its button" {
   set_time_limit(120s)
-  tab = finish_77()
+  tab = finish_77_rightly()
   finish_with_ones(tab, 1)
   tab.visit("/")
   tab.click("Recent nights")
@@ -57,7 +51,7 @@ test "the first screen lists the latest night first, and Escape returns to its b
 
 test "a reload at the list does what it does on the screen that it came from" {
   set_time_limit(120s)
-  tab = finish_77()
+  tab = finish_77_rightly()
   for (address, button) in [("/?night=77", "Play another night"), ("/", "Start the night")] {
     tab.visit(address)
     tab.click("Recent nights")
@@ -96,11 +90,11 @@ test "a night says that it's unfinished until Finish, and gives away no unscored
   expect lines_in_new_tab() == ["Night 77 | Unfinished | 0 | Par 0"]
   tab.press("1")
   tab.click("Next sign")
-  answer_signs(tab, [4])
+  answer_signs(tab, [right_sign(77, 1)])
   expect lines_in_new_tab() == ["Night 77 | Unfinished | 976 | Par 1,329"]
   answer_signs(tab, [1, 1, 1])
   watch_until(tab, 200ms)
-  tab.press("5")
+  tab.press("{right_sign(77, 5)}")
   expect lines_in_new_tab() == ["Night 77 | Unfinished | 1,952 | Par 3,293"]
   tab.click("Finish")
   expect lines_in_new_tab() == ["Night 77 | 1,952 | Par 3,293"]
@@ -108,7 +102,7 @@ test "a night says that it's unfinished until Finish, and gives away no unscored
 
 test "a night from another tab is listed, and Back shows this tab's own summary" {
   set_time_limit(120s)
-  first = finish_77()
+  first = finish_77_rightly()
   summary = first.screen()
   finish_with_ones(open_game(), 1)
   first.click("Recent nights")
@@ -145,13 +139,13 @@ fn open_from_list(tab: BrowserTab, night: Int) {
 
 test "a night that's chosen by keyboard has its summary and replays, and outlasts a reload" {
   set_time_limit(180s)
-  tab = replay_after([3], 3200ms)
+  tab = replay_after(right_signs(77, rounds: 1), 3200ms)
   tab.click("Next sign")
   watch_until(tab, 3200ms)
-  tab.press("4")
+  tab.press("{right_sign(77, 1)}")
   blue_cat = look_at_replay(tab)
   tab.click("Next sign")
-  answer_signs(tab, [3, 4, 4, 5], 3200ms)
+  answer_signs(tab, right_signs(77)[2..], 3200ms)
   finish_with_ones(tab, 1)
   tab.visit("/")
   saved = saves(tab)
@@ -174,7 +168,7 @@ test "a night that's chosen by keyboard has its summary and replays, and outlast
 
 test "a night from the list has nothing about a friend, even the night that they sent" {
   set_time_limit(120s)
-  tab = finish_77()
+  tab = finish_77_rightly()
   finish_with_ones(tab, 1)
   signs = tab.texts(css(".recap li"))
   tab.visit("/?night=77&beat=4000")
@@ -194,7 +188,7 @@ test "a night from the list has nothing about a friend, even the night that they
 
 test "a new best isn't announced again when its night is chosen from the list" {
   set_time_limit(120s)
-  tab = finish_77()
+  tab = finish_77_rightly()
   open_from_list(tab, 77)
   expect tab.texts(css(".tally")) == ["You read 6 of 6 signs. Your best is 3,846."]
 }
@@ -207,7 +201,7 @@ test "a night at any stage opens just as its link does, with its line's score, a
     played(2, [1, 1, 1, 1, 1, 1], :reviewing),
     played(3, [1, 2, 3], :studying),
     played(4, [], :lit),
-    played(77, [3, 4], :lit),
+    played(77, right_signs(77, rounds: 2), :lit),
   ]
   (tab, linked) = (open_game(), open_game())
   remember(tab, nights)
@@ -228,14 +222,14 @@ test "a night at any stage opens just as its link does, with its line's score, a
 test "an unfinished night from the list is continued, even after a look at another's replay" {
   set_time_limit(120s)
   tab = open_game("/?night=1")
-  remember(tab, [played(1, [1, 1, 1, 1, 1, 1]), played(77, [3, 4], :lit)])
+  remember(tab, [played(1, [1, 1, 1, 1, 1, 1]), played(77, right_signs(77, rounds: 2), :lit)])
   tab.click(css(".recap li:nth-child(5) button"))
   tab.click("Back to the summary")
   open_from_list(tab, 77)
   tab.click("Continue the night")
   expect tab.is_visible("The last taxi beat you to it") and standing(tab) == ("3 of 6", "1,952")
   tab.click("Next sign")
-  answer_signs(tab, [4, 4, 5])
+  answer_signs(tab, right_signs(77)[3..])
   tab.click("Recent nights")
   expect lines(tab) == ["Night 77 | 4,880 | Par 3,293", line_of_1]
 }
@@ -279,7 +273,7 @@ test "the list goes by what's remembered at the press, even if the tab hasn't he
   tab = open_game("/")
   first = played(1, [1, 1, 1, 1, 1, 1])
   remember(tab, [first])
-  remember(tab, [played(77, [3], :studying), first], is_heard: false)
+  remember(tab, [played(77, right_signs(77, rounds: 1), :studying), first], is_heard: false)
   tab.click("Recent nights")
   expect lines(tab) == ["Night 77 | Unfinished | 976 | Par 688", line_of_1]
 }
@@ -289,16 +283,16 @@ test "an open list keeps its order, and the score that a line opens, while anoth
   has_slept = each(false, true)
   tab = open_game("/")
   first = played(1, [1, 1, 1, 1, 1, 1])
-  remember(tab, [first, played(77, [3], :studying)])
+  remember(tab, [first, played(77, right_signs(77, rounds: 1), :studying)])
   tab.click("Recent nights")
   if has_slept {
     tab.hide()
-    remember(tab, [played(77, [3, 4], :studying), first], is_heard: false)
+    remember(tab, [played(77, right_signs(77, rounds: 2), :studying), first], is_heard: false)
     tab.show()
   } else {
     other = open_game("/?night=77")
     other.click("Continue the night")
-    answer_signs(other, [4])
+    answer_signs(other, [right_sign(77, 1)])
   }
 
   expect lines(tab) == [line_of_1, "Night 77 | Unfinished | 1,952 | Par 1,329"]
@@ -308,9 +302,9 @@ test "an open list keeps its order, and the score that a line opens, while anoth
 
 test "the list stays up, and keeps the focus, when another tab finishes the night behind it" {
   tab = open_game("/?night=77")
-  remember(tab, [played(77, [3, 4, 3, 4, 4, 5], :reviewing)])
+  remember(tab, [played(77, right_signs(77), :reviewing)])
   tab.click("Recent nights")
-  remember(tab, [played(77, [3, 4, 3, 4, 4, 5])])
+  remember(tab, [played(77, right_signs(77))])
   expect lines(tab) == ["Night 77 | 5,856 | Par 3,293"] and tab.is_focused("Back")
   tab.press("escape")
   expect tab.texts(css(".total")) == ["5,856"] and tab.is_focused("Recent nights")

@@ -1,7 +1,7 @@
 // Every change of screen, with presses that are drawn at random and made twice.
 import random
 import test_tabs { BrowserTab, css, wait }
-import ./player { open_game, played, remember, saves }
+import ./helpers { open_game, played, remember, right_signs, saves }
 import ./rules/night { NightNumber }
 
 with test_tabs
@@ -75,7 +75,7 @@ test "a double press that changes the screen leaves everything just as one press
   // With this, a replay keeps still unless it's moved.
   tab.set_reduced_motion(true)
   others = List.filled_by(9, i => played(NightNumber(i + 1), [], :lit))
-  remember(tab, others + [played(77, [3, 4, 3, 4], :lit)])
+  remember(tab, others + [played(77, right_signs(77, rounds: 4), :lit)])
   var player = Player { tab, means, rng: random.new(width + height) }
   (list, no_list) = (".recent", "main:not(:has(.recent))")
   player.press_twice(".welcome .primary", ".is-studying")
@@ -102,7 +102,7 @@ test "a double press that changes the screen leaves everything just as one press
   player.press_twice(".summary .primary", ".is-studying")
 }
 
-test "so does one that finds its sign lit in another tab" {
+test "a double press that finds its sign lit in another tab goes no further than saying so" {
   set_time_limit(120s)
   tab = open_game("/?night=77")
   tab.click("Start the night")
@@ -122,7 +122,7 @@ test "a repeat does nothing though it's held down, or comes after another key" {
   set_time_limit(120s)
   (tab, key) = (open_game("/?night=77"), each("enter", "space"))
   tab.set_reduced_motion(true)
-  remember(tab, [played(77, [3], :reviewing)])
+  remember(tab, [played(77, right_signs(77, rounds: 1), :reviewing)])
   tab.press(key)
   after_one = all_that_is_left(tab)
   tab.press("shift")

@@ -1,7 +1,7 @@
 // The replay, as a player meets it. In night 1 the first sign is number 3, and number 2 has a crown
 // in place of its diamond.
 import test_tabs { BrowserTab, css, wait }
-import ./player { peak, right_sign, start_night, street_color, watch_until }
+import ./helpers { peak, right_sign, start_night, street_color, watch_until }
 import ./rules/night { Answer, Outcome, deal_round }
 import ./rules/replay { Replay }
 
@@ -111,9 +111,9 @@ test "a later round's replay is of that round, and freezes with its detail aligh
   tab = mistake_at(200ms)
   tab.click("Next sign")
   watch_until(tab, 6450ms)
-  tab.click("Sign {right_sign(1)}")
+  tab.click("Sign {right_sign(1, 1)}")
   wait(2s)
-  answer = Answer { choice: right_sign(1) - 1, at: 645 }
+  answer = Answer { choice: right_sign(1, 1) - 1, at: 645 }
   expected = Replay(Outcome { round: deal_round(1, 1), answer })
   expect tab.texts(css(".verdict h2, .verdict b")) == ["You read it! +586", expected.detail_name()]
   expect tab.value("Replay time") == "{expected.clearest}"

@@ -1,6 +1,6 @@
 // What the canvas shows a player, set against the choices that they're offered.
 import test_tabs { BrowserTab, css, wait }
-import ./player { figure, open_game, peak, start_night, street_color, watch_until }
+import ./helpers { figure, open_game, peak, start_night, street_color, watch_until }
 
 with test_tabs
 

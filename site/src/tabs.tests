@@ -1,7 +1,10 @@
-// Two tabs on one night. The first sign of night 77 is number 3.
+// Two tabs on one night.
 import random
-import test_tabs { BrowserTab, TestColor, css, wait }
-import ./player { answer_signs, figure, open_game, standing, start_night, watch_until }
+import test_tabs { BrowserTab, css, wait }
+import ./helpers {
+  answer_signs, close_up, figure, open_game, right_sign, right_signs, standing, start_night,
+  watch_until,
+}
 
 with test_tabs
 
@@ -33,7 +36,7 @@ test "a sign that's misread in one tab stays misread in the other, even if that 
   if has_slept { pass_on_saves(first, second) }
   if second.is_visible("Hail a taxi") { second.click("Hail a taxi") }
   wait(1500ms)
-  second.press("3")
+  second.press("{right_sign(77, 0)}")
   for tab in [first, second] {
     expect is_misread(tab)
     tab.reload()
@@ -52,30 +55,27 @@ test "the first result stands in a tab that slept with its sign lit" {
   other.click("Continue the night")
   pass_on_saves(other, sleeper)
   sleeper.show()
-  sleeper.press("3")
+  sleeper.press("{right_sign(77, 0)}")
   expect sleeper.is_visible("The last taxi beat you to it") and standing(sleeper) == ("1 of 6", "0")
 }
 
 test "a tab that slept into the next round shows its study, and hails no taxi for it" {
   (first, sleeper) = (start_night("/?night=77"), start_apart())
-  answer_signs(first, [3])
+  answer_signs(first, right_signs(77, rounds: 1))
   pass_on_saves(first, sleeper)
   sleeper.click("Hail a taxi")
   expect standing(sleeper) == ("2 of 6", "976") and sleeper.is_visible("Hail a taxi")
 }
 
-fn close_up(tab: BrowserTab) -> List<TestColor> {
-  List.filled_by(12, i => tab.color_at(css(".moment.clearest canvas"), F64(10 + 10 * i), 65))
-}
-
 test "a replay gives way to another tab's later one, close-ups and all" {
   (first, second) = (start_night("/?night=77"), start_night("/?night=77"))
-  answer_signs(first, [3])
-  earlier = close_up(second)
+  answer_signs(first, right_signs(77, rounds: 1))
+  earlier = close_up(second, "clearest")
   watch_until(first, 200ms)
-  first.press("4")
+  first.press("{right_sign(77, 1)}")
   expect standing(second) == ("2 of 6", "1,952")
-  expect close_up(second) == close_up(first) and close_up(second) != earlier
+  later = close_up(second, "clearest")
+  expect later == close_up(first, "clearest") and later != earlier
 }
 
 test "opening a tab scores nothing" {
@@ -83,7 +83,7 @@ test "opening a tab scores nothing" {
   watch_until(first, 200ms)
   second = open_game("/")
   expect standing(second) == ("1 of 6", "0") and second.is_visible(css(".forfeit"))
-  first.press("3")
+  first.press("{right_sign(77, 0)}")
   expect standing(first) == ("1 of 6", "916") and standing(second) == standing(first)
   expect not second.is_visible(css(".forfeit"))
 }
@@ -100,7 +100,7 @@ test "when two tabs hail at once, the sign lights in just one, and its answer st
   wait(1s)
   expect is_lit(first) and not is_lit(second)
   expect second.has_text(css(".briefing"), "This sign has lit in another tab.")
-  first.press("3")
+  first.press("{right_sign(77, 0)}")
   if has_slept {
     pass_on_saves(first, second)
     second.click("Continue the night")

@@ -1,7 +1,7 @@
 // The round's clock, on devices of any speed.
 import random
 import test_tabs { css, wait }
-import ./player { start_night }
+import ./helpers { start_night }
 
 with test_tabs
 

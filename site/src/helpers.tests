@@ -1,5 +1,4 @@
-// The steps of playing, for the page's tests. They play at four frames a second, and
-// night 1 unless they're given another.
+// The steps of playing, for the page's tests. They play at four frames a second.
 import json
 import test_tabs { BrowserTab, TestColor, css, open_blank_tab, wait }
 import ./rules/night { Answer, NightNumber, RoundIndex, deal_round }
@@ -34,8 +33,15 @@ pub fn answer_signs(tab: BrowserTab, signs: [Int], time: Duration = 200ms) {
   for sign in signs {
     watch_until(tab, time)
     tab.press("{sign}")
-    tab.click(css(".replaying .primary"))
+    tab.click(if figure(tab, "progress") == "6 of 6" { "Finish" } else { "Next sign" })
   }
+}
+
+// Each answer is at 3.20 seconds, for 3,846 in all.
+pub fn finish_77_rightly() -> BrowserTab {
+  tab = start_night("/?night=77")
+  answer_signs(tab, right_signs(77), 3200ms)
+  tab
 }
 
 // Leaves the replay of the last of these answers up. The others are given at 0.2 seconds.
@@ -47,9 +53,24 @@ pub fn replay_after(signs: [Int], time: Duration, night: Int = 77) -> BrowserTab
   tab
 }
 
-// These two give a sign's number, as the page shows it.
-pub fn right_sign(index: RoundIndex) -> Int { deal_round(1, index).puzzle.answer + 1 }
-pub fn wrong_sign(index: RoundIndex) -> Int { right_sign(index) % 4 + 1 }
+// These four give signs' numbers, as the page shows them.
+pub fn right_sign(night: NightNumber, index: RoundIndex) -> Int {
+  deal_round(night, index).puzzle.answer + 1
+}
+
+pub fn wrong_sign(night: NightNumber, index: RoundIndex) -> Int { right_sign(night, index) % 4 + 1 }
+
+pub fn right_signs(night: NightNumber, rounds: Int = 6) -> List<Int> {
+  List.filled_by(rounds, i => right_sign(night, i))
+}
+
+// All six picks, of which just the first `right` are right.
+pub fn right_then_wrong(night: NightNumber, right: Int) -> List<Int> {
+  List.filled_by(6, i => if i < right { right_sign(night, i) } else { wrong_sign(night, i) })
+}
+
+// The tests that name a sign by its number rest on this.
+expect right_signs(77) == [3, 4, 3, 4, 4, 5] and right_sign(1, 0) == 3
 
 pub fn figure(tab: BrowserTab, name: Str) -> Text { tab.texts(css(".{name} b")).join("|") }
 
@@ -79,6 +100,11 @@ pub fn saves(tab: BrowserTab) -> List<(Text, Text?)> {
 pub fn street_color(tab: BrowserTab, x: F64, y: F64) -> TestColor {
   scale = tab.bounding_box(css(".street")).width / 1440.0
   tab.color_at(css(".street"), x * scale, y * scale)
+}
+
+// A row of colors across the close-up that's "clearest" or "ended".
+pub fn close_up(tab: BrowserTab, moment: Str) -> List<TestColor> {
+  List.filled_by(12, i => tab.color_at(css(".moment.{moment} canvas"), F64(10 + 10 * i), 65))
 }
 
 pub fn peak(color: TestColor) -> Int { max(color.r, max(color.g, color.b)) }
