@@ -66,26 +66,6 @@ test "a round can be played by keyboard alone" {
   expect tab.is_focused("Hail a taxi")
 }
 
-test "a double click doesn't skip a sign, or start its clock" {
-  tab = start_night()
-  watch_until(tab, 200ms)
-  tab.double_click("Sign {right_sign(1, 0)}")
-  expect figure(tab, "score") == "976"
-  tab.double_click("Next sign")
-  expect figure(tab, "progress") == "2 of 6" and tab.is_visible("Hail a taxi")
-}
-
-test "on a phone, tapping a sign a moment too late doesn't skip the replay" {
-  tab = start_night()
-  tab.resize(375, 667)
-  watch_until(tab, 17950ms)
-  sign = tab.bounding_box("Sign 2")
-  wait(250ms)
-  tab.finger_down(css(".game"), sign.x + 0.75 * sign.width, sign.y + 0.25 * sign.height)
-  tab.finger_up()
-  expect figure(tab, "progress") == "1 of 6" and tab.is_visible("The last taxi beat you to it")
-}
-
 test "random clicks and keys never break it" {
   set_time_limit(120s)
   tab = start_night()

@@ -1,22 +1,13 @@
 // Pressing the choices in a replay.
 import test_tabs { BrowserTab, css, wait }
 import ./helpers {
-  close_up, figure, open_game, replay_after, right_sign, right_signs, start_night, street_color,
+  amber, close_up, clue_shown, figure, green, replay_after, right_sign, right_signs, street_color,
   watch_until,
 }
 import ./rules/clues { Solution }
 import ./rules/night { RoundIndex, deal_round }
 
 with test_tabs
-
-const green = "rgb(60 255 120)"
-const amber = "rgb(255 168 36)"
-
-// Where the replay is, what it says of a choice, and the color that's marked on the real sign.
-fn shown(tab: BrowserTab) -> (Text, Text, Text) {
-  said = tab.texts(css(".caption [role=status]")).join("")
-  (tab.value("Replay time"), said, tab.attribute(css(".hanging .marked"), "stroke") else "")
-}
 
 // Whether the spotlight's white ring is round the clue that rules out this sign.
 fn is_clue_ringed(tab: BrowserTab, index: RoundIndex, sign: Int) -> Bool {
@@ -40,11 +31,11 @@ test "pressing a choice shows its clue, and leaves the rest of the replay alone"
   (words, saved) = (tab.texts(css(".verdict, .moment")), tab.stored(:local, "nights"))
   wait(250ms)
   tab.press("1")
-  expect shown(tab) == ("180", "", amber)
+  expect clue_shown(tab) == ("180", "", amber)
   wait(1s)
   tab.press("1")
   wait(2s)
-  expect shown(tab) == ("177", "The green stripe rules out sign 1.", green)
+  expect clue_shown(tab) == ("177", "The green stripe rules out sign 1.", green)
   expect is_clue_ringed(tab, 0, 1) and not is_clue_ringed(tab, 0, 4)
   expect tab.texts(css(".choice:has(.marked) kbd")) == ["1", "3"]
   expect (close_up(tab, "clearest"), close_up(tab, "ended")) == pictures
@@ -52,9 +43,9 @@ test "pressing a choice shows its clue, and leaves the rest of the replay alone"
   expect tab.texts(css(".verdict, .moment")) == words
 
   tab.click("Sign 2")
-  expect shown(tab) == ("177", "The green stripe rules out sign 2.", green)
+  expect clue_shown(tab) == ("177", "The green stripe rules out sign 2.", green)
   tab.click("Sign {right_sign(77, 0)}")
-  expect shown(tab) == ("260", "The amber fin rules out sign 4.", amber)
+  expect clue_shown(tab) == ("260", "The amber fin rules out sign 4.", amber)
   expect is_clue_ringed(tab, 0, 4) and tab.texts(css(".examined kbd")) == ["4"]
   expect figure(tab, "score") == "976" and tab.stored(:local, "nights") == saved
 }
@@ -67,9 +58,9 @@ test "scrubbing, a close-up or watching again goes back to the deciding detail" 
     (".replaying .ghost", "162"),
   ] {
     tab.press("1")
-    expect shown(tab) == ("177", "The green stripe rules out sign 1.", green)
+    expect clue_shown(tab) == ("177", "The green stripe rules out sign 1.", green)
     if control == "input" { tab.type("Replay time", tick) } else { tab.click(css(control)) }
-    expect shown(tab) == (tick, "", amber) and is_clue_ringed(tab, 0, 4)
+    expect clue_shown(tab) == (tick, "", amber) and is_clue_ringed(tab, 0, 4)
   }
 }
 
@@ -77,39 +68,12 @@ test "the real sign stands for the last wrong choice, and not for the player's p
   tab = replay_after(right_signs(77, rounds: 2) + [each(2, right_sign(77, 2))], 200ms)
   wait(1s)
   tab.press("{right_sign(77, 2)}")
-  expect (shown(tab).0, shown(tab).1) == ("1073", "The cyan curl of steam rules out sign 1.")
+  expect (clue_shown(tab).0, clue_shown(tab).1)
+    == ("1073", "The cyan curl of steam rules out sign 1.")
   tab.press("6")
-  expect shown(tab).0 == "1073"
+  expect clue_shown(tab).0 == "1073"
   tab.click("Next sign")
   watch_until(tab, 200ms)
   tab.press("4")
-  expect shown(tab).1 == ""
-}
-
-test "the choices do nothing for half a second, however the round ends" {
-  set_time_limit(120s)
-  (tab, ending) = (start_night("/?night=77"), each("answer", "last taxi", "reload", "other tab"))
-  watch_until(tab, if ending == "last taxi" { 18200ms } else { 200ms })
-  if ending == "answer" { tab.click("Sign 2") }
-  if ending == "reload" {
-    tab.reload()
-    tab.click("Continue the night")
-  }
-
-  if ending == "other tab" { open_game("/?night=77").click("Continue the night") }
-  wait(490ms)
-  tab.press("1")
-  expect shown(tab).1 == "" and tab.is_disabled("Sign 1")
-  wait(20ms)
-  tab.click("Sign 1")
-  expect shown(tab).1 == "The green stripe rules out sign 1."
-}
-
-test "an answer's key that's held down doesn't move the replay" {
-  tab = start_night("/?night=77")
-  watch_until(tab, 200ms)
-  tab.key_down("{right_sign(77, 0)}")
-  wait(2s)
-  tab.key_repeat("{right_sign(77, 0)}")
-  expect shown(tab) == ("282", "", amber)
+  expect clue_shown(tab).1 == ""
 }

@@ -119,3 +119,30 @@ pub fn look_at_replay(tab: BrowserTab) -> (List<Text>, List<Text?>, List<TestCol
   water = List.filled_by(20, i => street_color(tab, F64(440 + 28 * i), 400))
   (tab.texts(css(".verdict, .moment, .choice")), details, water)
 }
+
+// The game saved this before it had pars: night 77 misread throughout, and then night 1 begun.
+pub fn open_old_save(address: Str) -> BrowserTab {
+  answer = `{"choice":0,"at":20}`
+  answers = List.filled(6, answer).join(",")
+  unfinished = `{"number":1,"answers":[` + answer + `],"stage":"studying"}`
+  finished = `{"number":77,"answers":[` + answers + `],"stage":"finished"}`
+  tab = open_game()
+  tab.store(:local, "nights", (`{"nights":[` + unfinished + "," + finished + "]\}").pad_end(440))
+  tab.visit(address)
+  tab
+}
+
+pub fn recent_lines(tab: BrowserTab) -> List<Text> {
+  List.filled_by(tab.count(css(".recent li")), i => {
+    tab.texts(css(".recent li:nth-child({i + 1}) :is(.name > *, b, .par)")).join(" | ")
+  })
+}
+
+pub const green = "rgb(60 255 120)"
+pub const amber = "rgb(255 168 36)"
+
+// Where the replay is, what it says of a choice, and the color that's marked on the real sign.
+pub fn clue_shown(tab: BrowserTab) -> (Text, Text, Text) {
+  said = tab.texts(css(".caption [role=status]")).join("")
+  (tab.value("Replay time"), said, tab.attribute(css(".hanging .marked"), "stroke") else "")
+}

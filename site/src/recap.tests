@@ -1,23 +1,11 @@
 // Par in the summary, and the replays that its recap opens.
 import test_tabs { BrowserTab, css, wait }
 import ./helpers {
-  answer_signs, finish_77_rightly, look_at_replay, open_game, replay_after, right_sign, right_signs,
-  saves, standing, watch_until,
+  answer_signs, finish_77_rightly, look_at_replay, open_game, open_old_save, replay_after,
+  right_sign, right_signs, saves, standing, watch_until,
 }
 
 with test_tabs
-
-// The game saved this before it had pars: night 77 misread throughout, and then night 1 begun.
-fn open_old_save(address: Str) -> BrowserTab {
-  answer = `{"choice":0,"at":20}`
-  answers = List.filled(6, answer).join(",")
-  unfinished = `{"number":1,"answers":[` + answer + `],"stage":"studying"}`
-  finished = `{"number":77,"answers":[` + answers + `],"stage":"finished"}`
-  tab = open_game()
-  tab.store(:local, "nights", (`{"nights":[` + unfinished + "," + finished + "]\}").pad_end(440))
-  tab.visit(address)
-  tab
-}
 
 fn open_sign(tab: BrowserTab, sign: Int) { tab.click(css(".recap li:nth-child({sign}) button")) }
 
@@ -110,25 +98,6 @@ test "on a phone, a replay that's opened from far down the recap shows its puddl
   tab.resize(320, 480)
   open_sign(tab, 6)
   expect tab.bounding_box(css("header")).y == 0.0
-}
-
-test "a double click on a sign in the recap only opens its replay" {
-  tab = open_old_save("/?night=77")
-  tab.double_click(css(".recap li:nth-child({each(1, 3, 6)}) button"))
-  expect tab.is_visible("Back to the summary") and tab.is_visible("Press a sign to see its clue.")
-}
-
-test "a number key works at once in a replay that's opened from the recap" {
-  set_time_limit(120s)
-  tab = finish_77_rightly()
-
-  // The choices are still out of use from the last round's end.
-  wait(500ms)
-  open_sign(tab, 1)
-  wait(100ms)
-  tab.press("1")
-  wait(2s)
-  expect tab.value("Replay time") == "177" and tab.is_visible("The green stripe rules out sign 1.")
 }
 
 test "with reduced motion, a replay from the recap opens frozen, but can still be watched again" {

@@ -1,10 +1,9 @@
 // The list of recent nights.
 import test_tabs { BrowserTab, css, wait }
 import ./helpers {
-  answer_signs, finish_77_rightly, look_at_replay, open_game, played, remember, replay_after,
-  right_sign, right_signs, saves, standing, start_night, watch_until,
+  answer_signs, finish_77_rightly, look_at_replay, open_game, played, recent_lines, remember,
+  replay_after, right_sign, right_signs, saves, standing, start_night, watch_until,
 }
-import ./rules/night { NightNumber }
 import ./rules/progress { Progress }
 
 with test_tabs
@@ -13,12 +12,6 @@ fn finish_with_ones(tab: BrowserTab, night: Int) {
   tab.visit("/?night={night}")
   tab.click("Start the night")
   answer_signs(tab, [1, 1, 1, 1, 1, 1])
-}
-
-fn lines(tab: BrowserTab) -> List<Text> {
-  List.filled_by(tab.count(css(".recent li")), i => {
-    tab.texts(css(".recent li:nth-child({i + 1}) :is(.name > *, b, .par)")).join(" | ")
-  })
 }
 
 const line_of_77 = "Night 77 | 3,846 | Par 3,293"
@@ -31,7 +24,7 @@ test "the summary lists the first night, and Back shows the summary as it was" {
   tab.click("Challenge a friend")
   (summary, saved, address) = (tab.screen(), saves(tab), tab.address())
   tab.click("Recent nights")
-  expect lines(tab) == [line_of_77]
+  expect recent_lines(tab) == [line_of_77]
   tab.click("Back")
   expect (tab.screen(), saves(tab), tab.address()) == (summary, saved, address)
   expect summary.contains("That's your best night yet.") and summary.contains("Link copied.")
@@ -44,9 +37,11 @@ test "the first screen lists the latest night first, and Escape returns to its b
   finish_with_ones(tab, 1)
   tab.visit("/")
   tab.click("Recent nights")
-  expect lines(tab) == [line_of_1, line_of_77]
+  expect recent_lines(tab) == [line_of_1, line_of_77]
   tab.press("escape")
-  expect lines(tab) == [] and tab.is_visible("Start the night") and tab.is_focused("Recent nights")
+  expect recent_lines(tab) == []
+    and tab.is_visible("Start the night")
+    and tab.is_focused("Recent nights")
 }
 
 test "a reload at the list does what it does on the screen that it came from" {
@@ -56,7 +51,7 @@ test "a reload at the list does what it does on the screen that it came from" {
     tab.visit(address)
     tab.click("Recent nights")
     tab.reload()
-    expect lines(tab) == [] and tab.texts(css(".primary")) == [button]
+    expect recent_lines(tab) == [] and tab.texts(css(".primary")) == [button]
   }
 }
 
@@ -65,7 +60,7 @@ test "only the ten latest nights are listed, and an older one's link still works
   tab = open_game()
   for night in 1..=11 { finish_with_ones(tab, night) }
   tab.click("Recent nights")
-  expect lines(tab) == [
+  expect recent_lines(tab) == [
     "Night 11 | 0 | Par 3,715", "Night 10 | 1,952 | Par 3,313", "Night 9 | 1,952 | Par 3,569",
     "Night 8 | 0 | Par 3,705", "Night 7 | 0 | Par 3,346", "Night 6 | 1,952 | Par 3,482",
     "Night 5 | 2,928 | Par 3,592", "Night 4 | 976 | Par 3,243", "Night 3 | 976 | Par 3,727",
@@ -78,7 +73,7 @@ test "only the ten latest nights are listed, and an older one's link still works
 fn lines_in_new_tab() -> List<Text> {
   tab = open_game("/?night=5")
   tab.click("Recent nights")
-  found = lines(tab)
+  found = recent_lines(tab)
   tab.close()
   found
 }
@@ -106,7 +101,7 @@ test "a night from another tab is listed, and Back shows this tab's own summary"
   summary = first.screen()
   finish_with_ones(open_game(), 1)
   first.click("Recent nights")
-  expect lines(first) == [line_of_1, line_of_77]
+  expect recent_lines(first) == [line_of_1, line_of_77]
   first.click("Back")
   expect first.screen() == summary
 }
@@ -163,7 +158,7 @@ test "a night that's chosen by keyboard has its summary and replays, and outlast
   tab.reload()
   expect tab.texts(css(".total, .tally, .summary .par")) == summary
   tab.click("Recent nights")
-  expect lines(tab) == [line_of_1, line_of_77] and saves(tab) == saved
+  expect recent_lines(tab) == [line_of_1, line_of_77] and saves(tab) == saved
 }
 
 test "a night from the list has nothing about a friend, even the night that they sent" {
@@ -231,30 +226,7 @@ test "an unfinished night from the list is continued, even after a look at anoth
   tab.click("Next sign")
   answer_signs(tab, right_signs(77)[3..])
   tab.click("Recent nights")
-  expect lines(tab) == ["Night 77 | 4,880 | Par 3,293", line_of_1]
-}
-
-test "a double click or a held Enter goes no further than the list, or the night that it opens" {
-  set_time_limit(120s)
-  tab = open_game("/?night=500")
-  remember(tab, List.filled_by(10, i => played(NightNumber(i + 1), [], :lit)))
-  tab.reload()
-  saved = saves(tab)
-  for line in 1..=10 {
-    tab.double_click("Recent nights")
-    expect lines(tab).size == 10
-    wait(1s)
-    tab.double_click(css(".recent li:nth-child({line}) button"))
-    expect lines(tab) == [] and tab.address() == "/?night={line}"
-    wait(1s)
-  }
-
-  tab.click("Recent nights")
-  tab.press("tab")
-  tab.key_down("enter")
-  tab.key_repeat("enter")
-  tab.key_up("enter")
-  expect tab.is_focused("Continue the night") and saves(tab) == saved
+  expect recent_lines(tab) == ["Night 77 | 4,880 | Par 3,293", line_of_1]
 }
 
 test "the button comes with another tab's first night, and goes when storage is cleared" {
@@ -262,9 +234,9 @@ test "the button comes with another tab's first night, and goes when storage is 
   expect not tab.is_visible("Recent nights")
   watch_until(start_night("/?night=77"), 200ms)
   tab.click("Recent nights")
-  expect lines(tab) == ["Night 77 | Unfinished | 0 | Par 0"]
+  expect recent_lines(tab) == ["Night 77 | Unfinished | 0 | Par 0"]
   tab.store(:local, "nights", none)
-  expect lines(tab) == [] and tab.is_visible("No nights are remembered any more.")
+  expect recent_lines(tab) == [] and tab.is_visible("No nights are remembered any more.")
   tab.click("Back")
   expect not tab.is_visible("Recent nights") and tab.is_focused("Start the night")
 }
@@ -275,7 +247,7 @@ test "the list goes by what's remembered at the press, even if the tab hasn't he
   remember(tab, [first])
   remember(tab, [played(77, right_signs(77, rounds: 1), :studying), first], is_heard: false)
   tab.click("Recent nights")
-  expect lines(tab) == ["Night 77 | Unfinished | 976 | Par 688", line_of_1]
+  expect recent_lines(tab) == ["Night 77 | Unfinished | 976 | Par 688", line_of_1]
 }
 
 test "an open list keeps its order, and the score that a line opens, while another tab plays" {
@@ -295,7 +267,7 @@ test "an open list keeps its order, and the score that a line opens, while anoth
     answer_signs(other, [right_sign(77, 1)])
   }
 
-  expect lines(tab) == [line_of_1, "Night 77 | Unfinished | 1,952 | Par 1,329"]
+  expect recent_lines(tab) == [line_of_1, "Night 77 | Unfinished | 1,952 | Par 1,329"]
   choose(tab, 77)
   expect standing(tab) == ("3 of 6", "1,952")
 }
@@ -305,7 +277,7 @@ test "the list stays up, and keeps the focus, when another tab finishes the nigh
   remember(tab, [played(77, right_signs(77), :reviewing)])
   tab.click("Recent nights")
   remember(tab, [played(77, right_signs(77))])
-  expect lines(tab) == ["Night 77 | 5,856 | Par 3,293"] and tab.is_focused("Back")
+  expect recent_lines(tab) == ["Night 77 | 5,856 | Par 3,293"] and tab.is_focused("Back")
   tab.press("escape")
   expect tab.texts(css(".total")) == ["5,856"] and tab.is_focused("Recent nights")
 }

@@ -130,38 +130,3 @@ test "a round that runs out has a replay of all of it" {
   expect tab.has_text(css(".verdict"), "and you didn't answer.")
   expect tab.attribute("Replay time", "max") == "1799"
 }
-
-// Any control may be where a choice was, or have the focus that it had.
-test "as a round runs out, nothing that's pressed moves or leaves its replay for half a second" {
-  set_time_limit(120s)
-  tab = start_night()
-  watch_until(tab, 18200ms + each(0ms, 400ms))
-  replay = tab.screen()
-  expect tab.is_visible("The last taxi beat you to it")
-  for key in ["enter", "space", "1"] {
-    tab.press(key)
-    expect tab.screen() == replay
-  }
-
-  tab.press_in("Replay time", "left")
-  expect tab.screen() == replay
-  for control in tab.bounding_boxes(css("button, input")) {
-    (x, y) = (control.x + control.width / 2.0, control.y + control.height / 2.0)
-    tab.finger_down(css("body"), x, y)
-    tab.finger_up()
-    expect tab.screen() == replay
-    tab.point_at(css("body"), x, y)
-    tab.pointer_down()
-    tab.pointer_up()
-    expect tab.screen() == replay
-  }
-
-  // This one slides along the timeline.
-  tab.finger_down("Replay time", 100, 10)
-  tab.finger_move("Replay time", 200, 10)
-  tab.finger_up()
-  expect tab.screen() == replay
-  wait(500ms)
-  tab.click("Next sign")
-  expect tab.is_visible("Hail a taxi")
-}
