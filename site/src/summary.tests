@@ -1,11 +1,61 @@
-// Par in the summary, and the replays that its recap opens.
+// The end of a night: its score and par, and the replays that its recap opens.
 import test_tabs { BrowserTab, css, wait }
 import ./helpers {
-  answer_signs, finish_77_rightly, look_at_replay, open_game, open_old_save, replay_after,
-  right_sign, right_signs, saves, standing, watch_until,
+  answer_signs, figure, finish_77_rightly, look_at_replay, open_game, open_old_save, replay_after,
+  right_sign, right_signs, right_then_wrong, saves, standing, start_night, watch_until, wrong_sign,
 }
 
 with test_tabs
+
+// The lines of a picture's last five tubes, which are its details.
+fn details_in(tab: BrowserTab, picture: Str) -> List<Text?> {
+  List.filled_by(
+    5,
+    i => tab.attribute(css("{picture} .tube:nth-last-child({i + 1}) .glass"), "points"),
+  )
+}
+
+test "a night ends with its score, and how each sign went" {
+  set_time_limit(120s)
+  tab = start_night()
+  var hanging = List<List<Text?>>()
+  for index, time in [1200ms, 200ms, 18950ms, 6450ms, 450ms, 3200ms] {
+    watch_until(tab, time)
+    tab.press("{if index == 1 { wrong_sign(1, index) } else { right_sign(1, index) }}")
+    hanging.push(details_in(tab, ".hanging"))
+    tab.press("enter")
+  }
+
+  for i, details in hanging {
+    expect details_in(tab, ".recap li:nth-child({i + 1})") == details
+  }
+
+  expect tab.texts(css(".recap b")) == [
+    "+856 at 1.20 s", "Misread at 0.20 s", "Too late", "+586 at 6.45 s", "+946 at 0.45 s",
+    "+641 at 3.20 s",
+  ]
+  expect tab.texts(css(".recap li:first-child span")) == ["Midnight Ramen"]
+  expect tab.texts(css(".summary h2, .total, .tally"))
+    == ["Night owl", "3,029", "You read 4 of 6 signs. That's your best night yet."]
+  expect tab.count(css(".friend-score")) == 0
+
+  tab.click("Play another night")
+  expect (figure(tab, "score"), figure(tab, "progress")) == ("0", "1 of 6")
+  expect tab.is_visible("Hail a taxi")
+}
+
+test "the summary ranks the night by its score" {
+  set_time_limit(120s)
+  (signs, time, rank, score) = each(
+    (right_then_wrong(77, 1), 200ms, "Soaked to the socks", "976"),
+    (right_then_wrong(77, 2), 200ms, "Window shopper", "1,952"),
+    (right_signs(77), 200ms, "Puddle oracle", "5,856"),
+    (right_signs(77), 3200ms, "Veteran cabbie", "3,846"),
+  )
+  tab = start_night("/?night=77")
+  answer_signs(tab, signs, time)
+  expect tab.texts(css(".summary h2, .total")) == [rank, score]
+}
 
 fn open_sign(tab: BrowserTab, sign: Int) { tab.click(css(".recap li:nth-child({sign}) button")) }
 
