@@ -296,3 +296,53 @@ test "every choice is drawn as it was dealt, the right way round and at one size
     )
   }
 }
+
+test "on a phone, the puddle and all six choices are on the screen together" {
+  set_time_limit(120s)
+  (width, height) = each((375, 660), (375, 553), (844, 390))
+  tab = open_game()
+  tab.resize(width, height)
+  expect not tab.overflows_horizontally(css("html"))
+  tab.click("Start the night")
+  for _ in 0..4 {
+    watch_until(tab, 200ms)
+    tab.click("Sign 1")
+    expect not tab.overflows_horizontally(css("html"))
+    tab.click("Next sign")
+  }
+
+  watch_until(tab, 200ms)
+  expect tab.count(css(".choice")) == 6
+  for box in tab.bounding_boxes(css(".street, .choice")) {
+    expect box.y >= 0.0 and box.y + box.height <= F64(height)
+    expect box.x >= 0.0 and box.x + box.width <= F64(width)
+  }
+}
+
+test "on a phone on its side, the replay doesn't scroll the puddle away" {
+  tab = start_night()
+  tab.resize(844, 340)
+  watch_until(tab, 200ms)
+  tab.press("1")
+  expect tab.is_focused("Next sign") and tab.bounding_box(css(".street")).y >= 0.0
+}
+
+test "on a narrow phone, the verdict isn't cut off" {
+  tab = start_night()
+  tab.resize(320, 568)
+  watch_until(tab, 200ms)
+  tab.press("1")
+  verdict = tab.bounding_box(css(".verdict"))
+  expect verdict.x + verdict.width <= 320.0
+}
+
+test "on a phone, a night that was left can be seen and continued without scrolling" {
+  tab = start_night("/?night=1&beat=3000")
+  watch_until(tab, 200ms)
+  tab.reload()
+  for (width, height) in [(320, 568), (375, 553), (844, 390)] {
+    tab.resize(width, height)
+    boxes = tab.bounding_boxes(css("header, .progress, .score, .friend-score, .forfeit, .primary"))
+    expect boxes.size == 6 and boxes.all(box => box.y >= 0.0 and box.y + box.height <= F64(height))
+  }
+}

@@ -1,8 +1,32 @@
-// What the canvas shows a player, set against the choices that they're offered.
+// What the canvas shows a player, and how that agrees with the choices that they're offered.
 import test_tabs { BrowserTab, css, wait }
 import ./helpers { figure, open_game, peak, start_night, street_color, watch_until }
 
 with test_tabs
+
+test "the puddle reflects the title upside down" {
+  tab = open_game()
+  wait(5500ms)
+
+  // The foot of the L is at the top of its reflection.
+  expect any y in 244..264 { street_color(tab, 870, F64(y)).r > 200 }
+  expect every y in 356..376 { street_color(tab, 870, F64(y)).r < 120 }
+}
+
+fn is_taxi_in_sight(tab: BrowserTab) -> Bool {
+  any x in 1..14 {
+    color = street_color(tab, F64(x * 100), 135)
+    color.r > 140 and color.g > 90 and color.b < 60
+  }
+}
+
+test "a yellow taxi crosses as the countdown ends, and is gone soon after" {
+  tab = start_night()
+  watch_until(tab, 2950ms)
+  expect is_taxi_in_sight(tab) and figure(tab, "countdown") == "0.1 s"
+  wait(1500ms)
+  expect not is_taxi_in_sight(tab)
+}
 
 // How brightly the puddle shines at 40 places where a choice's last five tubes, its details, would
 // be reflected.

@@ -1,13 +1,48 @@
-// Pressing the choices in a replay.
+// Pressing a choice: to answer, and then in the replay, to see its clue.
 import test_tabs { BrowserTab, css, wait }
 import ./helpers {
-  amber, close_up, clue_shown, figure, green, replay_after, right_sign, right_signs, street_color,
-  watch_until,
+  amber, close_up, clue_shown, figure, green, open_game, replay_after, right_sign, right_signs,
+  start_night, street_color, watch_until, wrong_sign,
 }
 import ./rules/clues { Solution }
 import ./rules/night { RoundIndex, deal_round }
 
 with test_tabs
+
+test "a right answer scores what the meter showed, and only once" {
+  tab = start_night()
+  watch_until(tab, 1200ms)
+  tab.click("Sign {right_sign(1, 0)}")
+  expect figure(tab, "score") == "856" and tab.is_visible("You read it! +856")
+  tab.press("{right_sign(1, 0)}")
+  tab.press("{wrong_sign(1, 0)}")
+  expect figure(tab, "score") == "856" and tab.texts(css(".tag")) == ["The sign"]
+  tab.click("Next sign")
+  expect figure(tab, "progress") == "2 of 6" and tab.count(css(".tag")) == 0
+}
+
+test "a wrong answer scores nothing, and the real sign is pointed out" {
+  tab = start_night()
+  watch_until(tab, 200ms)
+  tab.press("{wrong_sign(1, 0)}")
+  expect figure(tab, "score") == "0"
+  expect tab.texts(css(".choice:nth-child({wrong_sign(1, 0)}) .tag")) == ["Your pick"]
+  expect tab.texts(css(".choice:nth-child({right_sign(1, 0)}) .tag")) == ["The sign"]
+}
+
+test "no answer is taken before the sign lights up, or for a sign that isn't there" {
+  tab = open_game()
+  tab.press("1")
+  tab.click("Start the night")
+  tab.press("1")
+  tab.click("Hail a taxi")
+  wait(1s)
+  tab.press("1")
+  expect tab.is_disabled("Sign 1")
+  wait(500ms)
+  tab.press("5")
+  expect tab.is_enabled("Sign 1") and tab.count(css(".tag")) == 0
+}
 
 // Whether the spotlight's white ring is round the clue that rules out this sign.
 fn is_clue_ringed(tab: BrowserTab, index: RoundIndex, sign: Int) -> Bool {
