@@ -3,7 +3,8 @@
 // A page test's full storage refuses every save, but a browser's takes one that needs no more room.
 import assert from "node:assert/strict"
 import { withChromium } from "./helpers/chromium.mjs"
-import { click, find, showFrames } from "./helpers/steps.mjs"
+import { rightIn77, waitFor } from "./helpers/page.mjs"
+import { answerSigns, choose, clickOn, watchUntil } from "./helpers/stepped.mjs"
 
 const screen = { width: 1280, height: 800, pixelRatio: 1 }
 
@@ -29,21 +30,19 @@ function fillStorage() {
 
 const errors = await withChromium(process.env.SITE, async openTab => {
   const tab = await openTab("/?night=77", screen)
-  await find(tab, ".welcome")
+  await waitFor(tab, ".welcome")
   await tab.run(remember200Nights)
-  await click(tab, ".welcome .primary")
-  for (const [i, choice] of [3, 4, 3, 4, 4, 5].entries()) {
-    await click(tab, ".briefing .primary")
-    await showFrames(tab, [1500])
-    if (i === 0) await tab.run(fillStorage)
-    await click(tab, `.choice:nth-child(${choice})`)
-    await click(tab, ".replaying .primary")
-  }
+  await clickOn(tab, ".welcome .primary")
+  await watchUntil(tab, 200)
+  await tab.run(fillStorage)
+  await choose(tab, rightIn77[0])
+  await clickOn(tab, ".replaying .primary")
+  await answerSigns(tab, rightIn77.slice(1), 200)
 
   // Night 77 has taken the place of the oldest, 999,800.
-  assert.equal((await find(await openTab("/?night=77", screen), ".total")).text, "5,856")
-  await find(await openTab("/?night=999801", screen), ".recap")
+  assert.equal((await waitFor(await openTab("/?night=77", screen), ".total")).text, "5,856")
+  await waitFor(await openTab("/?night=999801", screen), ".recap")
   const forgotten = await openTab("/?night=999800", screen)
-  assert.equal((await find(forgotten, ".primary")).text, "Start the night")
+  assert.equal((await waitFor(forgotten, ".primary")).text, "Start the night")
 })
 assert.deepEqual(errors, [])

@@ -1,11 +1,14 @@
 #!/usr/bin/env node
 // Plays the same game twice, once with graphics resets and once without, and compares what's seen
-// and saved. Night 77's right choices are 3, 4, 3, 4, 4 and 5.
+// and saved.
 import assert from "node:assert/strict"
 import { setTimeout as sleep } from "node:timers/promises"
 import { isDeepStrictEqual } from "node:util"
 import { withChromium } from "./helpers/chromium.mjs"
-import { click, find, saves, showFrames } from "./helpers/steps.mjs"
+import { rightIn77, saves, waitFor } from "./helpers/page.mjs"
+import {
+  answerSigns, choose, clickOn, hailTaxi, showFrames, watchUntil,
+} from "./helpers/stepped.mjs"
 
 // A canvas of the script's own tells it when the browser has recovered. Where no canvas is kept
 // on a GPU there's nothing to lose, so that's an error and not a pass.
@@ -59,23 +62,9 @@ const shown = tab => tab.run(async () => {
   }
 })
 
-// The taxi takes 1.3 seconds to come, so each answer is at 3.20.
-async function answer(tab, choice) {
-  await click(tab, ".briefing .primary")
-  await showFrames(tab, [4500])
-  await click(tab, `.choice:nth-child(${choice})`)
-}
-
-async function answerAndMoveOn(tab, choices) {
-  for (const choice of choices) {
-    await answer(tab, choice)
-    await click(tab, ".replaying .primary")
-  }
-}
-
 async function expectFrozen(tab, verdict, time) {
   await showFrames(tab, [2000])
-  assert.equal((await find(tab, ".verdict h2")).text, verdict)
+  assert.equal((await waitFor(tab, ".verdict h2")).text, verdict)
   assert.equal(await tab.run(() => document.querySelector("input").ariaValueText), `${time}\u00a0s`)
 }
 
@@ -86,55 +75,55 @@ const desktop = { width: 1280, height: 800, pixelRatio: 1 }
 // and any steps are taken in the midst of it.
 const games = [
   [phone, async (tab, compare) => {
-    await click(tab, ".welcome .primary")
-    await answerAndMoveOn(tab, [3, 4, 3])
+    await clickOn(tab, ".welcome .primary")
+    await answerSigns(tab, rightIn77.slice(0, 3), 3200)
     await compare("the study", resetGraphics)
-    await click(tab, ".briefing .primary")
+    await hailTaxi(tab)
     await showFrames(tab, [1000, 400, 400])
     await compare("the taxi that's hailed after a reset")
     await compare("a lit sign", resetGraphics)
     await showFrames(tab, [1350, 1350])
     await compare("the rest of that round")
-    await click(tab, ".choice:nth-child(1)")
+    await choose(tab, 1)
     await expectFrozen(tab, "Not that one", "17.96")
-    assert.equal((await find(tab, ".verdict b")).text, "green basil leaf")
+    assert.equal((await waitFor(tab, ".verdict b")).text, "green basil leaf")
     await compare("its replay")
   }],
   [desktop, async (tab, compare) => {
     await compare("the first screen", resetGraphics)
-    await click(tab, ".welcome .primary")
-    await answerAndMoveOn(tab, [3, 4, 3])
-    await answer(tab, 4)
+    await clickOn(tab, ".welcome .primary")
+    await answerSigns(tab, rightIn77.slice(0, 3), 3200)
+    await watchUntil(tab, 3200)
+    await choose(tab, rightIn77[3])
     await expectFrozen(tab, "You read it! +641", "17.96")
     await compare("a frozen replay", resetGraphics)
-    await click(tab, ".replaying .primary")
-    await answerAndMoveOn(tab, [4, 5])
+    await clickOn(tab, ".replaying .primary")
+    await answerSigns(tab, rightIn77.slice(4), 3200)
     await compare("the summary", resetGraphics)
   }],
   [{ width: 768, height: 1024, pixelRatio: 1.25 }, async (tab, compare) => {
-    const press = selector => () => click(tab, selector)
+    const press = selector => () => clickOn(tab, selector)
     await compare("a night that's started in a reset", resetGraphics, press(".welcome .primary"))
-    await click(tab, ".briefing .primary")
+    await hailTaxi(tab)
     await compare("a taxi that's on its way", resetGraphics, () => showFrames(tab, [1000]))
     await compare("a sign that lights in a reset", resetGraphics, () => showFrames(tab, [200, 900]))
     await compare("an answer that's given in one", resetGraphics, press(".choice:nth-child(1)"))
     await compare("a replay that rolls on", resetGraphics, () => showFrames(tab, [600]))
     await compare("a clue", resetGraphics, press(".choice:nth-child(4)"))
     await compare("the next sign", resetGraphics, press(".replaying .primary"))
-    await click(tab, ".briefing .primary")
-    await showFrames(tab, [19_000])
+    await watchUntil(tab, 17_700)
     await compare("a round that runs out", resetGraphics, () => showFrames(tab, [400]))
-    await click(tab, ".replaying .primary")
-    await answerAndMoveOn(tab, [3, 4, 4, 5])
-    await click(tab, ".recap li:nth-child(4) button")
+    await clickOn(tab, ".replaying .primary")
+    await answerSigns(tab, rightIn77.slice(2), 3200)
+    await clickOn(tab, ".recap li:nth-child(4) button")
     await compare("a replay from the recap", resetGraphics)
-    await click(tab, ".replaying .primary")
-    await click(tab, "#recent-nights")
+    await clickOn(tab, ".replaying .primary")
+    await clickOn(tab, "#recent-nights")
     await compare("the screen behind the list", resetGraphics)
   }],
   [desktop, async (tab, compare) => {
     await tab.run(listPens)
-    await click(tab, ".welcome .primary")
+    await clickOn(tab, ".welcome .primary")
 
     // A frame follows each loss, to show up a layer that's still blank.
     const loseEach = async (screen, count) => {
@@ -145,10 +134,11 @@ const games = [
       }
     }
 
-    await find(tab, ".briefing")
+    await waitFor(tab, ".briefing")
     const streetCanvases = await tab.run(() => pens.length)
     await loseEach("the study", streetCanvases)
-    await answer(tab, 1)
+    await watchUntil(tab, 3200)
+    await choose(tab, 1)
     await loseEach("a replay", streetCanvases + 4)
   }],
 ]
@@ -157,9 +147,9 @@ async function looksOf(screen, play, hasMishaps) {
   const looks = {}
   const errors = await withChromium(process.env.SITE, async openTab => {
     const tab = await openTab("/?night=77", screen)
-    await find(tab, ".welcome")
+    await waitFor(tab, ".welcome")
     await play(tab, async (name, mishap, steps) => {
-      await find(tab, ".street")
+      await waitFor(tab, ".street")
       if (hasMishaps && mishap) await mishap(tab, steps)
       else await steps?.()
       looks[name] = [await shown(tab), await saves(tab)]

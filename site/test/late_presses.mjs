@@ -4,10 +4,8 @@
 import assert from "node:assert/strict"
 import { setTimeout as sleep } from "node:timers/promises"
 import { withChromium } from "./helpers/chromium.mjs"
-import {
-  click, enter, lightThirdSign, night77, openPhone, tap, texts, visit, waitFor,
-} from "./helpers/live.mjs"
-import { saves } from "./helpers/steps.mjs"
+import { lightThirdSign, night77, openPhone, visit } from "./helpers/live.mjs"
+import { clickAt, hitEnter, saves, tapAt, texts, waitFor } from "./helpers/page.mjs"
 
 const everything = async tab => [await saves(tab), await texts(tab, "main"),
   await tab.run(() => document.querySelector("input")?.value)]
@@ -27,7 +25,7 @@ const errors = await withChromium(process.env.SITE, async openTab => {
 
   // This spot is on the first choice, and then on the timeline.
   const spot = { x: 110, y: 500 }
-  for (const press of [tap, click, enter]) {
+  for (const press of [tapAt, clickAt, hitEnter]) {
     await lightThirdSign(tab)
     await tab.run(() => document.querySelector(".choice").focus())
     const start = Date.now()
@@ -41,7 +39,7 @@ const errors = await withChromium(process.env.SITE, async openTab => {
   }
 
   // This button is outside the list that it opens, where a press would close it.
-  for (const press of [tap, click]) {
+  for (const press of [tapAt, clickAt]) {
     await visit(tab, "?night=1", [night77("lit")])
     const [button, start] = [await waitFor(tab, "#recent-nights"), Date.now()]
     await press(tab, button, start)
@@ -52,11 +50,11 @@ const errors = await withChromium(process.env.SITE, async openTab => {
     }
   }
 
-  // The taxi takes 1.3 seconds to come, and the round lasts 18.
-  const justTooLate = await lightThirdSign(tab) + 19_400
+  // The round lasts 18 seconds.
+  const justTooLate = await lightThirdSign(tab) + 18_100
   await waitForFreeze(tab)
   for (const control of [".moment.ended", ".replaying .ghost", "input", ".choice", ".primary"]) {
-    for (const press of [tap, click, enter]) {
+    for (const press of [tapAt, clickAt, hitEnter]) {
       const spot = await waitFor(tab, control)
       await tab.run(control => document.querySelector(control).focus(), control)
       if (await changesAnything(tab, press, spot, justTooLate)) {

@@ -2,7 +2,8 @@
 // Challenges a friend in a browser that refuses the clipboard, which a page test's never does.
 import assert from "node:assert/strict"
 import { withChromium } from "./helpers/chromium.mjs"
-import { click, find, showFrames } from "./helpers/steps.mjs"
+import { rightIn77, waitFor } from "./helpers/page.mjs"
+import { answerSigns, clickOn } from "./helpers/stepped.mjs"
 
 // This runs in the page.
 function refuseClipboard() {
@@ -12,20 +13,14 @@ function refuseClipboard() {
 
 const errors = await withChromium(process.env.SITE, async openTab => {
   const tab = await openTab("/?night=77", { width: 1280, height: 800, pixelRatio: 1 })
-  await click(tab, ".welcome .primary")
-  for (const choice of [3, 4, 3, 4, 4, 5]) {
-    await click(tab, ".briefing .primary")
-    await showFrames(tab, [4500])
-    await click(tab, `.choice:nth-child(${choice})`)
-    await click(tab, ".replaying .primary")
-  }
-
+  await clickOn(tab, ".welcome .primary")
+  await answerSigns(tab, rightIn77, 3200)
   await tab.run(refuseClipboard)
-  await click(tab, ".summary .secondary")
+  await clickOn(tab, ".summary .secondary")
   const notice = `Send them this link: ${await tab.run(() => location.origin)}/?night=77&beat=3846`
-  assert.equal((await find(tab, ".summary [role=status]:not(:empty)")).text, notice)
-  await click(tab, ".recap button")
-  await click(tab, ".replaying .back")
-  assert.equal((await find(tab, ".summary [role=status]")).text, notice)
+  assert.equal((await waitFor(tab, ".summary [role=status]:not(:empty)")).text, notice)
+  await clickOn(tab, ".recap button")
+  await clickOn(tab, ".replaying .back")
+  assert.equal((await waitFor(tab, ".summary [role=status]")).text, notice)
 })
 assert.deepEqual(errors, [])

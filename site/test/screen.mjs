@@ -3,7 +3,8 @@
 // own pixels, so it would miss a style that flips, tints, hides or covers what the player sees.
 import assert from "node:assert/strict"
 import { withChromium } from "./helpers/chromium.mjs"
-import { click, find, showFrames } from "./helpers/steps.mjs"
+import { waitFor } from "./helpers/page.mjs"
+import { choose, clickOn, watchUntil } from "./helpers/stepped.mjs"
 
 // Between them, these nights have all eight designs.
 const games = [
@@ -59,10 +60,8 @@ const isReflected = ({ color, reflected, edges }) =>
   reflected.every(seen => Math.max(...seen) > 180) && hueGap(mixed(edges), color) < 40
 
 async function playRound(tab, name) {
-  await click(tab, ".briefing .primary")
-
-  // The taxi takes 1.3 seconds to come, so this stops in the calmest water, at 17.95.
-  await showFrames(tab, [...Array(38).fill(500), 250])
+  // This is the calmest water.
+  await watchUntil(tab, 17_950, { frameGapMs: 500 })
   await tab.run(() => Promise.all(document.getAnimations().map(fade => fade.finished)))
   const choices = await tab.run(lookAt, await tab.screenshot())
   for (const [i, tubes] of choices.entries()) {
@@ -72,17 +71,17 @@ async function playRound(tab, name) {
   // The shore cuts off some of the tubes that every choice has. The last five are the details.
   const matches = choices.filter(tubes => tubes.slice(-5).every(isReflected))
   assert.equal(matches.length, 1, `${name}: ${matches.length} choices match the puddle`)
-  await click(tab, `.choice:nth-child(${choices.indexOf(matches[0]) + 1})`)
-  assert.equal((await find(tab, ".verdict h2")).text, "You read it! +286", name)
-  await click(tab, ".replaying .primary")
+  await choose(tab, choices.indexOf(matches[0]) + 1)
+  assert.equal((await waitFor(tab, ".verdict h2")).text, "You read it! +286", name)
+  await clickOn(tab, ".replaying .primary")
 }
 
 const errors = await withChromium(process.env.SITE, async openTab => {
   for (const { night, screen } of games) {
     const tab = await openTab(`/?night=${night}`, screen)
-    await click(tab, ".welcome .primary")
+    await clickOn(tab, ".welcome .primary")
     for (let sign = 1; sign <= 6; sign++) await playRound(tab, `Night ${night}, sign ${sign}`)
-    assert.equal((await find(tab, ".total")).text, "1,716")
+    assert.equal((await waitFor(tab, ".total")).text, "1,716")
   }
 })
 assert.deepEqual(errors, [])

@@ -4,22 +4,20 @@
 import assert from "node:assert/strict"
 import { setTimeout as sleep } from "node:timers/promises"
 import { withChromium } from "./helpers/chromium.mjs"
-import {
-  lightThirdSign, night77, openPhone, press, slow, tap, texts, visit, waitFor,
-} from "./helpers/live.mjs"
-import { saves } from "./helpers/steps.mjs"
+import { lightThirdSign, night77, openPhone, slow, tapOn, visit } from "./helpers/live.mjs"
+import { saves, tapAt, texts, waitFor } from "./helpers/page.mjs"
 
 const finished = number =>
   ({ number, answers: Array(6).fill({ choice: 0, at: 20 }), stage: "finished" })
 
 async function doubleTap(tab, spot) {
   const start = Date.now()
-  await Promise.all([tap(tab, spot, start), sleep(200).then(() => tap(tab, spot, start + 200))])
+  await Promise.all([tapAt(tab, spot, start), sleep(200).then(() => tapAt(tab, spot, start + 200))])
 }
 
 async function doubleTapRecentNight(tab, rate) {
   await visit(tab, "?night=9", [...[9, 8, 7, 6, 5, 4, 3, 2, 1].map(finished), night77("lit")])
-  await press(tab, "#recent-nights")
+  await tapOn(tab, "#recent-nights")
   await waitFor(tab, ".recent")
   const saved = await saves(tab)
   await slow(tab, rate)
@@ -32,7 +30,7 @@ async function doubleTapRecentNight(tab, rate) {
     "Continue the night",
   ])
   assert.deepEqual(await saves(tab), saved)
-  await tap(tab, await waitFor(tab, ".primary"))
+  await tapAt(tab, await waitFor(tab, ".primary"))
   await waitFor(tab, ".verdict")
   assert.deepEqual(await texts(tab, ".verdict h2"), ["The last taxi beat you to it"])
 }

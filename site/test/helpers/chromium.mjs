@@ -80,11 +80,6 @@ async function openTab(send, address, { width, height, pixelRatio, isLive = fals
       if (exceptionDetails) throw Error(result.description)
       return result.value
     },
-    async click(x, y) {
-      for (const type of ["mousePressed", "mouseReleased"]) {
-        await command("Input.dispatchMouseEvent", { type, x, y, button: "left", clickCount: 1 })
-      }
-    },
     screenshot: async () => (await command("Page.captureScreenshot")).data,
     // Restarts the browser's graphics process, as a driver's fault would.
     resetGraphics: () => send("Browser.crashGpuProcess"),
